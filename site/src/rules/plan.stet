@@ -23,15 +23,16 @@ pub data Link { from: Int, to: Int, gap: Gap, spot: Spot }
 pub data Room { space: Int, hall: Int, opening: Int, faces: Side }
 
 // `doors` and `hooks` hold indexes of links. Only corridor doors count, since bedrooms are locked.
-pub data Plan {
-  wind: Side,
-  spaces: List<Space> = [],
-  links: List<Link> = [],
-  bedrooms: List<Room> = [],
-  porches: List<Room> = [],
-  doors: List<Int> = [],
-  hooks: List<Int> = [],
+pub type Plan {
+  pub readonly wind: Side,
+  pub readonly spaces: List<Space> = [],
+  pub readonly links: List<Link> = [],
+  pub readonly bedrooms: List<Room> = [],
+  pub readonly porches: List<Room> = [],
+  pub readonly doors: List<Int> = [],
+  pub readonly hooks: List<Int> = [],
 }
+  claim every link in @hooks { 0 <= link < @links.size }
 
 pub fn Link.runs_east(self) -> Bool { @spot.column % 2 == 1 }
 
@@ -76,12 +77,12 @@ fn Plan.add_link(edit self, mark: u8, spot: Spot) {
     else => :corridor
   }
 
-  if mark == 'D' { @doors.push(@links.size) }
-  if mark == 'o' { @hooks.push(@links.size) }
   (across, down) = (spot.column % 2, spot.row % 2)
   from = @space_at(spot.column - across, spot.row - down)
   to = @space_at(spot.column + across, spot.row + down)
   @links.push(Link { from, to, gap, spot })
+  if mark == 'D' { @doors.push(@links.size - 1) }
+  if mark == 'o' { @hooks.push(@links.size - 1) }
 }
 
 // Gives a room its window or its archway, in the wall opposite its door.
