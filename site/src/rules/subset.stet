@@ -10,6 +10,7 @@ pub fn Subset.of(members: [Int]) -> Subset {
 }
 
 pub fn Subset.has(self, member: Int) -> Bool { ((@bits >> member) & 1) == 1 }
+pub fn Subset.includes(self, other: Subset) -> Bool { (@bits & other.bits) == other.bits }
 pub fn Subset.count(self) -> Int { @bits.count_ones() }
 pub fn Subset.toggled(self, member: Int) -> Subset { Subset { bits: @bits ^ (u32(1) << member) } }
 
