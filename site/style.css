@@ -34,6 +34,7 @@ main > header {
   border-bottom: 1px solid var(--edge);
 }
 
+h1, h2 { margin: 0; font-family: var(--font-heading) }
 h1 { font-size: 1.5rem; font-style: italic; font-weight: 500; color: var(--frost) }
 
 main > aside {

@@ -5,6 +5,7 @@ import ./picture/brush
 import ./picture/building
 import ./picture/grounds
 import ./picture/layout { Camera }
+import ./picture/scene { Scene }
 import ./picture/vector { Vector }
 
 var screen = Vector(900.0, 640.0)
@@ -14,6 +15,13 @@ live camera = Camera(@house, @screen)
 pub view Stage() {
   <div class="stage" on.mount={follow_size(element)}>
     <canvas id="backdrop" aria-hidden="true" on.mount={await keep_backdrop(element)}></canvas>
+    <canvas
+      id="scene"
+      key={game.rounds_begun}
+      role="img"
+      aria-label="A plan of {game.tonight.night.house}, with the wind in the {@house.wind.name}"
+      on.mount={await animate(element)}
+    ></canvas>
   </div>
 }
 
@@ -32,5 +40,19 @@ fn keep_backdrop(canvas: HTMLCanvasElement) {
     grounds.paint(pen, @house, @camera.in_sight())
     building.paint(pen, @house)
     await until (game.tonight.night, @camera) != painted
+  }
+}
+
+fn animate(canvas: HTMLCanvasElement) {
+  var shown = Scene(game.tonight)
+  var last_frame = await Window.next_frame()
+  loop {
+    pen = brush.fresh_pen(canvas, @camera) else return
+    shown.paint(pen, game.tonight, @camera)
+    now = await Window.next_frame()
+
+    // A hidden tab gets no frames, so a long gap counts as a short one.
+    shown.advance(min(now - last_frame, 250.0) / 1000.0)
+    last_frame = now
   }
 }

@@ -46,10 +46,10 @@ fn paint_ripple(pen: Pen, center: Vector, edit dice: Rng) {
   })
 }
 
-// From above, a fir is tiers of branches, and every other one is snow.
+// From above, a fir is tiers of branches, with snow on the upper ones.
 fn paint_fir(pen: Pen, radius: F64) {
   brush.glow(pen, Vector {}, radius * 1.6, "6 10 30", 0.6)
-  for tier, color in ["#122c3c", "#5f7ca8", "#183a48", "#819dc6", "#1f4852", "#b4c8e6"] {
+  for tier, color in ["#10283a", "#173a48", "#3b6078", "#1f4a55", "#6f92b2", "#b4c8e6"] {
     reach = radius * (1.0 - 0.16 * F64(tier))
     pen.fill_style = color
     pen.begin_path()
@@ -75,6 +75,7 @@ fn paint_drifts(pen: Pen, house: Plan, edit dice: Rng) {
       y = area.center.y + upwind.y * area.height / 2.0
       for mound in 1..=4 {
         x = area.left() + area.width * F64(mound) / 5.0
+        if areas.any(other => other.grown(9.0).has(Vector(x, y) + upwind * 20.0)) { continue }
         brush.oval(pen, x, y, 24.0 + depth * 0.8, depth * (0.9 + 0.5 * dice.float()), color)
       }
     }
