@@ -23,6 +23,9 @@ main {
   background: var(--night);
 }
 
+/* Every arrow on the page turns with the picture. */
+main:has(.sideways) { --north: 90deg }
+
 main > header {
   grid-column: 1 / -1;
   display: flex;

@@ -1,5 +1,7 @@
 // Snow in the Dormitory: find the open windows by the drafts that they make.
+import widgets/tooltips
 import ./game
+import ./panel { Panel }
 import ./rules/houses { Night }
 import ./stage { Stage }
 
@@ -10,12 +12,8 @@ view Page() {
       <Week/>
     </header>
     <Stage/>
-    <aside>
-      <hgroup>
-        <p>"{game.tonight.night.day} night"</p>
-        <h2>{game.tonight.night.house}</h2>
-      </hgroup>
-    </aside>
+    <Panel/>
+    <tooltips.Tooltips delay={900ms}/>
   </main>
 }
 

@@ -1,5 +1,6 @@
 // The picture of the house.
 import browser
+import ./controls { Controls }
 import ./game
 import ./picture/brush
 import ./picture/building
@@ -9,19 +10,19 @@ import ./picture/scene { Scene }
 import ./picture/vector { Vector }
 
 var screen = Vector(900.0, 640.0)
-live house = game.tonight.house
-live camera = Camera(@house, @screen)
+live camera = Camera(game.house, @screen)
 
 pub view Stage() {
-  <div class="stage" on.mount={follow_size(element)}>
+  <div class="stage" class.sideways={@camera.is_turned} on.mount={follow_size(element)}>
     <canvas id="backdrop" aria-hidden="true" on.mount={await keep_backdrop(element)}></canvas>
     <canvas
       id="scene"
       key={game.rounds_begun}
       role="img"
-      aria-label="A plan of {game.tonight.night.house}, with the wind in the {@house.wind.name}"
+      aria-label="A plan of {game.tonight.night.house}, with the wind in the {game.house.wind.name}"
       on.mount={await animate(element)}
     ></canvas>
+    <Controls camera={@camera}/>
   </div>
 }
 
@@ -37,8 +38,8 @@ fn keep_backdrop(canvas: HTMLCanvasElement) {
   loop {
     painted = (game.tonight.night, @camera)
     pen = brush.fresh_pen(canvas, @camera) else return
-    grounds.paint(pen, @house, @camera.in_sight())
-    building.paint(pen, @house)
+    grounds.paint(pen, game.house, @camera.in_sight())
+    building.paint(pen, game.house)
     await until (game.tonight.night, @camera) != painted
   }
 }
@@ -52,7 +53,7 @@ fn animate(canvas: HTMLCanvasElement) {
     now = await Window.next_frame()
 
     // A hidden tab gets no frames, so a long gap counts as a short one.
-    shown.advance(min(now - last_frame, 250.0) / 1000.0)
+    shown.advance(game.tonight, min(now - last_frame, 250.0) / 1000.0)
     last_frame = now
   }
 }

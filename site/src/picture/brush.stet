@@ -41,6 +41,12 @@ pub fn inside(pen: Pen, house: Plan, room: Room, paint: fn()) {
   placed(pen, layout.in_room(house, room, 0.0), if room.faces == :north { pi } else { 0.0 }, paint)
 }
 
+// Runs `paint` with the origin in the middle of a link, and x growing along it.
+pub fn along(pen: Pen, house: Plan, link: Int, paint: fn()) {
+  angle = if house.links[link].runs_east() { 0.0 } else { pi / 2.0 }
+  placed(pen, layout.gap_point(house, link), angle, paint)
+}
+
 pub fn fill(pen: Pen, area: Area, color: Str) {
   pen.fill_style = color
   pen.fill_rect(area.left(), area.top(), area.width, area.height)

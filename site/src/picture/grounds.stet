@@ -12,8 +12,13 @@ pub fn paint(pen: Pen, house: Plan, sight: Area) {
   paint_snowfield(pen, house, sight)
   for _ in 0..70 { paint_ripple(pen, somewhere_in(sight, edit dice), edit dice) }
 
-  var taken = layout.footprint(house).map(area => Area { ..area, height: area.height + 90.0 })
-  for _ in 0..44 {
+  // Trees keep clear of the house, of the view from its windows and of each other.
+  var taken = layout.footprint(house)
+  for room in house.bedrooms + house.porches {
+    taken.push(Area { center: layout.gap_point(house, room.opening), width: 80.0, height: 90.0 })
+  }
+
+  for _ in 0..70 {
     (center, radius) = (somewhere_in(sight.grown(20.0), edit dice), 22.0 + 22.0 * dice.float())
     if taken.any(area => area.grown(radius + 8.0).has(center)) { continue }
     taken.push(Area { center, width: radius, height: radius })

@@ -1,22 +1,70 @@
 // Everything in the picture that moves. A scene eases toward the state of the game, and never
 // changes it.
+import browser
 import math { pi }
 import ../rules/round { Round }
 import ./bedroom
 import ./blizzard
 import ./brush { Pen }
+import ./fittings
 import ./layout { Camera }
 import ./vector { Area }
 
-pub type Scene { indoors: List<Area>, time: F64 = 0.0 }
+data Ribbon { pull: F64 = 0.0, flutter: F64 = 0.0 }
 
-pub fn Scene.new(game: Round) -> Scene { Scene { indoors: layout.footprint(game.house) } }
+pub type Scene {
+  indoors: List<Area>,
+  time: F64 = 0.0,
+  // How far each door is open, from 0 to 1.
+  doors: List<F64>,
+  ribbons: List<Ribbon>,
+}
 
-pub fn Scene.advance(edit self, seconds: F64) { @time += seconds }
+pub fn Scene.new(game: Round) -> Scene {
+  Scene {
+    indoors: layout.footprint(game.house).map(area => area.grown(layout.half_wall)),
+    doors: List.filled_by(game.house.doors.size, door => openness(game, door)),
+    ribbons: List.filled(game.house.hooks.size, Ribbon {}),
+  }
+}
+
+fn openness(game: Round, door: Int) -> F64 {
+  if game.doors.has(door) { 1.0 } else { 0.0 }
+}
+
+pub fn Scene.advance(edit self, game: Round, seconds: F64) {
+  @time += seconds
+  ease = 1.0 - (-9.0 * seconds).exp()
+  for door in 0..@doors.size { @doors[door] += (openness(game, door) - @doors[door]) * ease }
+  for hook in 0..@ribbons.size {
+    edit ribbon = @ribbons[hook]
+    reading = if game.ribbons.has(hook) { game.noted(game.doors, hook) } else { none }
+    ribbon.pull += ((reading.map(shown => fittings.pull_of(shown)) else 0.0) - ribbon.pull) * ease
+    ribbon.flutter += ribbon.pull.abs() * 4.5 * seconds
+  }
+}
 
 pub fn Scene.paint(self, pen: Pen, game: Round, camera: Camera) {
   blizzard.paint(pen, game.house.wind, camera.in_sight(), @indoors, @time)
   @paint_bedrooms(pen, game, camera)
+  @paint_fittings(pen, game)
+}
+
+fn Scene.paint_fittings(self, pen: Pen, game: Round) {
+  for door, link in game.house.doors {
+    brush.along(pen, game.house, link, () => {
+      // A porch's door opens into the porch, to keep the corridor clear.
+      if game.house.spaces[game.house.links[link].from].kind == :porch { pen.rotate(pi) }
+      fittings.paint_door(pen, @doors[door])
+    })
+  }
+
+  for hook, ribbon in @ribbons {
+    brush.along(pen, game.house, game.house.hooks[hook], () => {
+      fittings.paint_cord(pen)
+      if game.ribbons.has(hook) { fittings.paint_ribbon(pen, ribbon.pull, ribbon.flutter) }
+    })
+  }
 }
 
 fn Scene.paint_bedrooms(self, pen: Pen, game: Round, camera: Camera) {

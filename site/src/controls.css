@@ -1,0 +1,80 @@
+.controls { position: absolute; inset: 0; line-height: 1 }
+.pin { position: absolute; display: grid; translate: -50% -50% }
+button { font-size: inherit; cursor: pointer; touch-action: manipulation }
+button, button:hover { background: none }
+
+.fitting {
+  display: grid;
+  place-content: center;
+  width: 3.3em;
+  height: 3.9em;
+  min-height: 0;
+  border-radius: 1em;
+}
+
+.fitting span {
+  display: grid;
+  place-content: center;
+  width: 1.6em;
+  height: 1.6em;
+  font-weight: 700;
+  box-shadow: 0 1px 4px #000a;
+  transition: scale 0.12s, background-color 0.2s;
+}
+
+.fitting:hover span { scale: 1.25 }
+.door span { border-radius: 0.2em; background: #e6cf9f; color: #2a1c10 }
+.door[aria-pressed="true"] span { border: 1px dashed #e6cf9f; background: #17222a; color: #f3e3c0 }
+.hook span { border: 2px solid var(--ribbon); border-radius: 50%; background: #241a24; color: #ffdcdc }
+.hook[aria-pressed="true"] span { background: #c9243c; color: white }
+
+.tag {
+  position: absolute;
+  top: calc(50% + 2.3em);
+  left: 50%;
+  translate: -50% 0;
+  display: flex;
+  align-items: center;
+  gap: 0.2em;
+  height: 1.7em;
+  padding: 0 0.55em;
+  border-radius: 1em;
+  background: #fff3e2;
+  color: #8f1226;
+  font-size: 0.92em;
+  font-weight: 700;
+  white-space: nowrap;
+  pointer-events: none;
+}
+
+.tag.beside { top: 50%; left: calc(50% + 1.9em); translate: 0 -50% }
+.tag.pencil { background: #232a45; color: #c5cde4; font-style: italic; font-weight: 400 }
+
+.arrow { display: inline-flex; rotate: calc(var(--heading) + var(--north, 0deg)) }
+.arrow :global(svg) { width: 1.1em; height: 1.1em; stroke-width: 3 }
+.to-north { --heading: 0deg }
+.to-east { --heading: 90deg }
+.to-south { --heading: 180deg }
+.to-west { --heading: 270deg }
+
+.vane {
+  position: absolute;
+  left: 50%;
+  translate: -50% 0;
+  padding-block: 0.4em;
+  padding-inline: 1em;
+  border-radius: 1em;
+  background: #0d1226b0;
+  color: var(--dim);
+  font-size: 0.68rem;
+  font-weight: 600;
+  letter-spacing: 0.12em;
+  text-transform: uppercase;
+  white-space: nowrap;
+}
+
+.vane.windy { background: #dbe7f8; color: #1b2a52 }
+.vane.north { top: 0.6rem }
+.vane.south { bottom: 0.6rem }
+.vane.turned { inset: 50% auto auto 0.2rem; translate: 0 -50%; writing-mode: vertical-rl }
+.vane.turned.north { left: auto; right: 0.2rem }

@@ -1,0 +1,88 @@
+// The buttons that lie over the picture. They're real ones, so a keyboard or a screen reader can
+// play too.
+import icons { Icon }
+import ./game
+import ./picture/layout { Camera }
+import ./picture/vector { Vector }
+import ./rules/plan { Side }
+import ./rules/ribbon { Reading }
+import ./words
+
+pub view Controls(camera: Camera) {
+  <div class="controls" style.font-size="{(14.0 * camera.scale).clamp(11.0, 18.0)}px">
+    for side in Side.all { <Weathervane side={side} camera={camera}/> }
+    for door in 0..game.house.doors.size { <Door door={door} camera={camera}/> }
+    for hook in 0..game.house.hooks.size { <Hook hook={hook} camera={camera}/> }
+  </div>
+}
+
+// Centers its children on a point of the picture.
+view Pin(point: Vector, camera: Camera, children: view()) {
+  live place = camera.to_screen(point)
+
+  <div class="pin" style.left="{@place.x}px" style.top="{@place.y}px">children()</div>
+}
+
+view Weathervane(side: Side, camera: Camera) {
+  <p class="vane {side.name}" class.turned={camera.is_turned} class.windy={side == game.house.wind}>
+    if side == game.house.wind {
+      "{side.name} · windy side · air comes in"
+    } else {
+      "{side.name} · sheltered side · air goes out"
+    }
+  </p>
+}
+
+view Door(door: Int, camera: Camera) {
+  live is_open = game.tonight.doors.has(door)
+
+  link = game.house.doors.get(door) else return
+
+  <Pin point={layout.gap_point(game.house, link)} camera={camera}>
+    <button
+      class="plain fitting door"
+      aria-label="Door {words.door(door)} open"
+      aria-pressed={@is_open}
+      data-tip="Open or shut this door"
+      on.click={game.play(:swing(door))}
+    >
+      <span>{words.door(door)}</span>
+    </button>
+  </Pin>
+}
+
+view Hook(hook: Int, camera: Camera) {
+  live is_hung = game.tonight.ribbons.has(hook)
+
+  link = game.house.hooks.get(hook) else return
+  runs_across = game.house.links[link].runs_east() != camera.is_turned
+
+  <Pin point={layout.gap_point(game.house, link)} camera={camera}>
+    <button
+      class="plain fitting hook"
+      aria-label="Ribbon on hook {words.hook(hook)}"
+      aria-pressed={@is_hung}
+      data-tip="Hang or take down a ribbon"
+      on.click={game.play(:ribbon(hook))}
+    >
+      <span>{words.hook(hook)}</span>
+    </button>
+    // The same doors always give the same reading, so an earlier one still shows, in pencil.
+    <div aria-live="polite" aria-atomic="true">
+      if game.tonight.noted(game.tonight.doors, hook) is some(reading) {
+        <p class="tag" class.pencil={not @is_hung} class.beside={not runs_across}>
+          <Arrow reading={reading}/>
+          <span aria-hidden="true">{reading.level.label}</span>
+          <span class="sr-only">"{words.hook(hook)}: {words.reading(reading)}"</span>
+        </p>
+      }
+    </div>
+  </Pin>
+}
+
+// An arrow that points the way that the ribbon does on the screen, even if the picture is turned.
+pub view Arrow(reading: Reading) {
+  if reading.heading is some(heading) {
+    <span class="arrow to-{heading.name}"><Icon name={icons.arrow_up}/></span>
+  }
+}

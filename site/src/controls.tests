@@ -1,0 +1,54 @@
+import test_tabs { BrowserTab, css, wait }
+import ./helpers { color_near, open_game, readings, ribbon, swing, tally }
+
+with test_tabs
+
+// Basil's window is open. His room lies between door 1 and hook B, and the porch is west of hook A.
+const basils_night = "/?night=monday&storm=2"
+
+test "shutting a door stops the draft, and opening it brings the same draft back" {
+  tab = open_game(basils_night)
+  expect tally(tab) == ["1", "1", "12:00"]
+  ribbon(tab, "A")
+  expect readings(tab) == ["A: Steady, blowing west"]
+  swing(tab, 1)
+  expect readings(tab) == ["A: Still"]
+  swing(tab, 1)
+  expect readings(tab) == ["A: Steady, blowing west"]
+  expect tally(tab) == ["1", "0", "12:03"]
+}
+
+test "the only ribbon moves, and its old reading stays in pencil while the doors do" {
+  tab = open_game(basils_night)
+  ribbon(tab, "A")
+  ribbon(tab, "B")
+  expect readings(tab) == ["B: Still"]
+  expect tab.texts(css(".pencil .sr-only")) == ["A: Steady, blowing west"]
+  swing(tab, 2)
+  expect tab.count(css(".pencil")) == 0
+}
+
+fn has_ribbon_at(tab: BrowserTab, right: F64) -> Bool {
+  List.filled_by(15, step => F64(step) * 4.0 - 28.0).any(down => {
+    color = color_near(tab, "Ribbon on hook A", right, down)
+    color.a > 200 and color.r > 200 and color.g < 110
+  })
+}
+
+test "the canvas streams a ribbon downwind, and closes a door across the corridor" {
+  tab = open_game(basils_night)
+  ribbon(tab, "A")
+  wait(1s)
+  expect has_ribbon_at(tab, -45.0) and not has_ribbon_at(tab, 45.0)
+  expect color_near(tab, "Door 1 open", 0.0, 20.0).r < 50
+  swing(tab, 1)
+  wait(1s)
+  expect not has_ribbon_at(tab, -45.0)
+  expect color_near(tab, "Door 1 open", 0.0, 20.0).r > 200
+}
+
+test "a door can be worked from the keyboard" {
+  tab = open_game(basils_night)
+  tab.press_in("Door 2 open", "enter")
+  expect tab.attribute("Door 2 open", "aria-pressed") == "false"
+}

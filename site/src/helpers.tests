@@ -1,0 +1,27 @@
+import test_tabs { BrowserTab, TestColor, css, open_blank_tab, wait }
+
+// Opens a puzzle at a low frame rate, since every frame of a test has to be painted.
+pub fn open_game(address: Str) -> BrowserTab {
+  tab = open_blank_tab()
+  tab.set_frame_rate(4)
+  tab.visit(address)
+  wait(500ms)
+  tab
+}
+
+pub fn swing(tab: BrowserTab, door: Int) { tab.click("Door {door} open") }
+pub fn ribbon(tab: BrowserTab, hook: Str) { tab.click("Ribbon on hook {hook}") }
+pub fn readings(tab: BrowserTab) -> List<Text> { tab.texts(css(".tag:not(.pencil) .sr-only")) }
+
+// The open windows, the spare ribbons and the time.
+pub fn tally(tab: BrowserTab) -> List<Text> { tab.texts(css(".tally dd")) }
+
+// What the moving picture has painted at this offset from the middle of a control.
+pub fn color_near(tab: BrowserTab, target: Str, right: F64, down: F64) -> TestColor {
+  (box, canvas) = (tab.bounding_box(target), tab.bounding_box(css("#scene")))
+  tab.color_at(
+    css("#scene"),
+    box.x + box.width / 2.0 + right - canvas.x,
+    box.y + box.height / 2.0 + down - canvas.y,
+  )
+}

@@ -1,0 +1,38 @@
+// The column beside the picture, which says what's wanted and how the night is going.
+import ./game
+import ./rules/houses { Night }
+import ./words
+
+table lesson(night: Night) -> Str {
+  :monday    => "Air comes in at the open window, slips under that bedroom’s door and leaves by the porch. Hang your ribbon on a lettered hook, then shut a numbered door. Did the draft stop?"
+  :tuesday   => "A gale from porch to porch drowns out everything. With only the sheltered porch open, windy windows blow toward it. With only the windy porch open, sheltered windows draw from it."
+  :wednesday => "Hooks are scarce here, so count. With one porch open, a steady ribbon is about one window’s worth of air, a strong one is two and a gale is three."
+  :thursday  => "The stables have no porch. Whatever comes in at one window has to leave by the other, so find where the draft begins and where it ends."
+  :friday    => "The only porch is sheltered. Find a windy window first, then shut the porch and follow that air to wherever else it gets out."
+  :saturday  => "Air can go either way round the courtyard, and splits when it does. Shut a door to make it take the way past your ribbon."
+  :sunday    => "Two courtyards, four windows and everything you’ve learned. Even a faint ribbon is telling you something."
+}
+
+pub view Panel() {
+  live night = game.tonight.night
+
+  <aside>
+    <hgroup>
+      <p>"{@night.day} night"</p>
+      <h2>{@night.house}</h2>
+    </hgroup>
+    <p class="lesson">{lesson(@night)}</p>
+    <Tally night={@night}/>
+  </aside>
+}
+
+view Tally(night: Night) {
+  <dl class="tally">
+    <div><dt>"Open windows"</dt><dd>"{night.open_windows}"</dd></div>
+    <div><dt>"Spare ribbons"</dt><dd>"{night.ribbons - game.tonight.ribbons.size}"</dd></div>
+    <div class.late={game.tonight.minutes > night.minutes}>
+      <dt>"Matron at {words.clock(night.minutes)}"</dt>
+      <dd>{words.clock(game.tonight.minutes)}</dd>
+    </div>
+  </dl>
+}
