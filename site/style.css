@@ -9,6 +9,7 @@
   --edge: #2c365c;
   --lamp: #f0bd66;
   --frost: #bfe0ff;
+  --found: #8fe0a8;
   --dim: #a3afcf;
   --ribbon: #ff8a8a;
 }

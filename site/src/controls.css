@@ -3,6 +3,41 @@
 button { font-size: inherit; cursor: pointer; touch-action: manipulation }
 button, button:hover { background: none }
 
+.bedroom { position: relative; min-height: 0; aspect-ratio: 1; border-radius: 0.3em; opacity: 1 }
+.bedroom:enabled:hover { background: #ffffff14 }
+.bedroom:enabled[aria-pressed="true"] { background: #dbe7f830 }
+.bedroom:disabled { background: none; cursor: default }
+
+.name {
+  position: absolute;
+  left: 50%;
+  translate: -50% 0;
+  padding: 0.25em 0.55em;
+  border-radius: 0.3em;
+  background: #0d122699;
+  color: #eee6d6;
+  font: 1.05em/1 var(--font-heading);
+  white-space: nowrap;
+}
+
+.name small { font: italic 0.9em/1 var(--font-heading); color: inherit }
+.faces-north .name { bottom: 0.35em }
+.faces-south .name { top: 0.35em }
+[aria-pressed="true"] .name { background: white; color: #1b2340 }
+.is-found .name { background: var(--found); color: #0d2a18 }
+.is-woken .name { background: var(--ribbon); color: #38090f }
+.is-missed .name { background: var(--frost); color: #10254a }
+
+.cross { position: absolute; inset: 0; width: 100%; height: 100% }
+.cross path { fill: none; stroke: #fffffff0; stroke-width: 5; stroke-linecap: round }
+
+@media (prefers-reduced-motion: no-preference) {
+  .cross path { stroke-dasharray: 1 2; animation: chalk 0.12s backwards }
+  .cross path + path { animation-delay: 0.12s }
+}
+
+@keyframes chalk { from { stroke-dashoffset: 1.1 } }
+
 .fitting {
   display: grid;
   place-content: center;

@@ -6,11 +6,13 @@ import ./picture/layout { Camera }
 import ./picture/vector { Vector }
 import ./rules/plan { Side }
 import ./rules/ribbon { Reading }
+import ./rules/verdict
 import ./words
 
 pub view Controls(camera: Camera) {
   <div class="controls" style.font-size="{(14.0 * camera.scale).clamp(11.0, 18.0)}px">
     for side in Side.all { <Weathervane side={side} camera={camera}/> }
+    for bedroom in 0..game.house.bedrooms.size { <Bedroom bedroom={bedroom} camera={camera}/> }
     for door in 0..game.house.doors.size { <Door door={door} camera={camera}/> }
     for hook in 0..game.house.hooks.size { <Hook hook={hook} camera={camera}/> }
   </div>
@@ -31,6 +33,35 @@ view Weathervane(side: Side, camera: Camera) {
       "{side.name} · sheltered side · air goes out"
     }
   </p>
+}
+
+view Bedroom(bedroom: Int, camera: Camera) {
+  live is_chalked = game.tonight.suspects.has(bedroom)
+  live fate = verdict.known_fate(game.tonight, bedroom)
+
+  room = game.house.bedrooms.get(bedroom) else return
+
+  <Pin point={layout.room_area(game.house, room).center} camera={camera}>
+    <button
+      class="plain bedroom faces-{room.faces.name} is-{@fate.name}"
+      style.width="{112.0 * camera.scale}px"
+      aria-label="Chalk {words.sleeper(bedroom)}’s room"
+      aria-pressed={@is_chalked}
+      disabled={game.tonight.has_knocked}
+      on.click={game.play(:chalk(bedroom))}
+    >
+      if @is_chalked and not game.tonight.has_knocked {
+        <svg class="cross" viewBox="0 0 100 100" aria-hidden="true">
+          <path pathLength="1" d="M 30 31 Q 47 46 71 70"/>
+          <path pathLength="1" d="M 70 29 Q 52 50 29 71"/>
+        </svg>
+      }
+      <span class="name">
+        {words.sleeper(bedroom)}
+        if @fate != :slept { <small>" {@fate.name}"</small> }
+      </span>
+    </button>
+  </Pin>
 }
 
 view Door(door: Int, camera: Camera) {

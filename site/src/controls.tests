@@ -1,10 +1,7 @@
 import test_tabs { BrowserTab, css, wait }
-import ./helpers { color_near, open_game, readings, ribbon, swing, tally }
+import ./helpers { basils_night, color_near, open_game, readings, ribbon, swing, tally }
 
 with test_tabs
-
-// Basil's window is open. His room lies between door 1 and hook B, and the porch is west of hook A.
-const basils_night = "/?night=monday&storm=2"
 
 test "shutting a door stops the draft, and opening it brings the same draft back" {
   tab = open_game(basils_night)

@@ -1,5 +1,8 @@
 import test_tabs { BrowserTab, TestColor, css, open_blank_tab, wait }
 
+// Basil's window is open. His room lies between door 1 and hook B, and the porch is west of hook A.
+pub const basils_night = "/?night=monday&storm=2"
+
 // Opens a puzzle at a low frame rate, since every frame of a test has to be painted.
 pub fn open_game(address: Str) -> BrowserTab {
   tab = open_blank_tab()
@@ -11,6 +14,7 @@ pub fn open_game(address: Str) -> BrowserTab {
 
 pub fn swing(tab: BrowserTab, door: Int) { tab.click("Door {door} open") }
 pub fn ribbon(tab: BrowserTab, hook: Str) { tab.click("Ribbon on hook {hook}") }
+pub fn chalk(tab: BrowserTab, sleeper: Str) { tab.click("Chalk {sleeper}’s room") }
 pub fn readings(tab: BrowserTab) -> List<Text> { tab.texts(css(".tag:not(.pencil) .sr-only")) }
 
 // The open windows, the spare ribbons and the time.

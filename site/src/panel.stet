@@ -1,5 +1,6 @@
 // The column beside the picture, which says what's wanted and how the night is going.
 import ./game
+import ./outcome { Knock, Outcome }
 import ./rules/houses { Night }
 import ./words
 
@@ -23,6 +24,7 @@ pub view Panel() {
     </hgroup>
     <p class="lesson">{lesson(@night)}</p>
     <Tally night={@night}/>
+    if game.tonight.has_knocked { <Outcome/> } else { <Knock/> }
   </aside>
 }
 

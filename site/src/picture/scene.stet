@@ -3,6 +3,7 @@
 import browser
 import math { pi }
 import ../rules/round { Round }
+import ../rules/verdict
 import ./bedroom
 import ./blizzard
 import ./brush { Pen }
@@ -18,6 +19,7 @@ pub type Scene {
   // How far each door is open, from 0 to 1.
   doors: List<F64>,
   ribbons: List<Ribbon>,
+  revealed: F64 = 0.0,
 }
 
 pub fn Scene.new(game: Round) -> Scene {
@@ -35,6 +37,7 @@ fn openness(game: Round, door: Int) -> F64 {
 pub fn Scene.advance(edit self, game: Round, seconds: F64) {
   @time += seconds
   ease = 1.0 - (-9.0 * seconds).exp()
+  if game.has_knocked { @revealed = min(@revealed + 2.0 * seconds, 1.0) }
   for door in 0..@doors.size { @doors[door] += (openness(game, door) - @doors[door]) * ease }
   for hook in 0..@ribbons.size {
     edit ribbon = @ribbons[hook]
@@ -72,8 +75,9 @@ fn Scene.paint_bedrooms(self, pen: Pen, game: Round, camera: Camera) {
     upright = (if room.faces == :north { pi } else { 0.0 })
       - (if camera.is_turned { pi / 2.0 } else { 0.0 })
     brush.inside(pen, game.house, room, () => {
-      bedroom.paint(pen, index, @time)
-      bedroom.paint_snores(pen, index, @time, upright)
+      fate = verdict.known_fate(game, index)
+      bedroom.paint(pen, index, fate, @revealed, @time)
+      if fate == :slept { bedroom.paint_snores(pen, index, @time, upright) }
     })
   }
 }

@@ -11,8 +11,13 @@ table fate_of(is_open: Bool, was_knocked: Bool) -> Fate {
   false | false => :slept
 }
 
-pub fn fate(game: Round, bedroom: Int) -> Fate {
+fn fate(game: Round, bedroom: Int) -> Fate {
   fate_of(game.windows.has(bedroom), game.suspects.has(bedroom))
+}
+
+// Until the knock, every bedroom looks the same, whatever its window is doing.
+pub fn known_fate(game: Round, bedroom: Int) -> Fate {
+  if game.has_knocked { fate(game, bedroom) } else { :slept }
 }
 
 pub fn bedrooms_that_were(game: Round, wanted: Fate) -> List<Int> {

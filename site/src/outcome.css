@@ -1,0 +1,27 @@
+.knock { display: grid; gap: 0.4rem; text-align: center }
+.knock button { width: 100%; min-height: 2.75rem; font-size: 1rem; font-weight: 600 }
+p { color: var(--dim); font-size: 0.8rem }
+
+.outcome {
+  display: grid;
+  justify-items: center;
+  gap: 0.55rem;
+  padding: 1rem 0.75rem;
+  border: 1px solid var(--edge);
+  border-radius: 0.6rem;
+  outline: none;
+  background: var(--panel);
+  text-align: center;
+}
+
+.outcome h3 { font: 1.35rem var(--font-heading); letter-spacing: 0; text-transform: none; color: white }
+.outcome .stars { font-size: 1.7rem }
+.row { justify-content: center }
+ul { margin: 0; padding: 0; list-style: none }
+.is-found { color: var(--found) }
+.is-woken { color: var(--ribbon) }
+.is-missed { color: var(--frost) }
+
+.stars, .stars span { display: flex; gap: 0.12em; color: #4a5680 }
+.stars :global(svg) { width: 1em; height: 1em; fill: currentColor }
+.stars .won { color: var(--lamp) }

@@ -1,0 +1,72 @@
+// The knock, and what came of it.
+import icons { Icon }
+import ./game
+import ./rules/verdict { Fate, Stars }
+import ./words
+
+table headline(stars: Stars) -> Str {
+  0 => "Still snowing indoors"
+  1 => "Found, at a price"
+  2 => "Right, but Matron saw the snow"
+  3 => "A perfect round"
+}
+
+table caption(fate: Fate) -> Str {
+  :found  => "Found"
+  :woken  => "Woken for nothing"
+  :missed => "Left in the snow"
+  :slept  => "Sound asleep"
+}
+
+pub view Knock() {
+  live suspects = game.tonight.suspects.members()
+
+  <div class="knock">
+    <button class="primary" disabled={@suspects.is_empty()} on.click={game.play(:knock)}>
+      if @suspects.is_empty() {
+        "Knock"
+      } else {
+        "Knock on {@suspects.size.with_noun("door", "doors")}"
+      }
+    </button>
+    <p>
+      if @suspects.is_empty() {
+        "First pick the bedrooms you suspect, to chalk them."
+      } else {
+        "Chalked: {words.sleepers_in(@suspects)}. You only knock once."
+      }
+    </p>
+  </div>
+}
+
+pub view Outcome() {
+  live stars = verdict.stars(game.tonight)
+
+  <section class="outcome" aria-label="Outcome" tabindex="-1" autofocus>
+    <StarRow stars={@stars}/>
+    <h3>{headline(@stars)}</h3>
+    <ul>
+      for fate in [Fate.found, Fate.missed, Fate.woken] {
+        bedrooms = verdict.bedrooms_that_were(game.tonight, fate)
+        if bedrooms.is_empty() { continue }
+        <li><b class="is-{fate.name}">"{caption(fate)}: "</b>{words.sleepers_in(bedrooms)}</li>
+      }
+    </ul>
+    <div class="row">
+      if game.tonight.night.next() is some(next) {
+        <button class.primary={@stars >= 2} on.click={game.begin(next)}>"On to {next.day}"</button>
+      }
+      <button class.primary={@stars < 2} on.click={game.begin(game.tonight.night)}>
+        "Another storm"
+      </button>
+    </div>
+  </section>
+}
+
+pub view StarRow(stars: Stars) {
+  <span class="stars" role="img" aria-label="{stars} of 3 stars">
+    for star in 1..=3 {
+      <span class.won={star <= stars}><Icon name={icons.star}/></span>
+    }
+  </span>
+}

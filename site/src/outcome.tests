@@ -1,0 +1,65 @@
+import test_tabs { BrowserTab, css }
+import ./helpers { basils_night, chalk, open_game, swing, tally }
+
+with test_tabs
+
+fn outcome(tab: BrowserTab) -> List<Text> {
+  [tab.name_of(css(".outcome .stars"))].list() + tab.texts(css(".outcome h3, .outcome li"))
+}
+
+test "the right door, in time, is a perfect round" {
+  tab = open_game(basils_night)
+  chalk(tab, "Basil")
+  tab.click("Knock on 1 door")
+  expect outcome(tab) == ["3 of 3 stars", "A perfect round", "Found: Basil"]
+  tab.click("On to Tuesday")
+  expect tab.texts(css("h2")) == ["Junior House"] and tally(tab) == ["2", "2", "12:00"]
+}
+
+test "a wrong door wakes one sleeper and leaves another in the snow" {
+  tab = open_game("/?night=tuesday&storm=1")
+  chalk(tab, "Ada")
+  chalk(tab, "Hugo")
+  tab.click("Knock on 2 doors")
+  expect outcome(tab) == [
+    "0 of 3 stars",
+    "Still snowing indoors",
+    "Found: Ada",
+    "Left in the snow: Greta",
+    "Woken for nothing: Hugo",
+  ]
+  expect tab.texts(css(".bedroom:has(small)")) == ["Ada found", "Greta missed", "Hugo woken"]
+}
+
+test "knocking on every door earns only one star" {
+  tab = open_game(basils_night)
+  for sleeper in ["Ada", "Basil", "Cleo", "Dev"] { chalk(tab, sleeper) }
+  tab.click("Knock on 4 doors")
+  expect outcome(tab)
+    == ["1 of 3 stars", "Found, at a price", "Found: Basil", "Woken for nothing: Ada, Cleo and Dev"]
+}
+
+test "dawdling until after Matron's round costs a star" {
+  tab = open_game(basils_night)
+  for _ in 0..6 { swing(tab, 2) }
+  chalk(tab, "Basil")
+  tab.click("Knock on 1 door")
+  expect outcome(tab) == ["2 of 3 stars", "Right, but Matron saw the snow", "Found: Basil"]
+}
+
+test "chalk rubs off, and with none there's nothing to knock on" {
+  tab = open_game(basils_night)
+  chalk(tab, "Cleo")
+  expect tab.is_visible("Chalked: Cleo. You only knock once.") and tab.count(css(".cross")) == 1
+  chalk(tab, "Cleo")
+  expect tab.is_disabled("Knock") and tab.count(css(".cross")) == 0
+}
+
+test "after the knock, even a double one, the result and the clock stand" {
+  tab = open_game(basils_night)
+  chalk(tab, "Basil")
+  tab.double_click("Knock on 1 door")
+  swing(tab, 1)
+  expect tab.is_disabled("Chalk Ada’s room")
+  expect tally(tab) == ["1", "1", "12:00"] and outcome(tab)[0] == "3 of 3 stars"
+}
