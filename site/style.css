@@ -10,6 +10,7 @@
   --lamp: #f0bd66;
   --frost: #bfe0ff;
   --found: #8fe0a8;
+  --secondary: var(--edge);
   --dim: #a3afcf;
   --ribbon: #ff8a8a;
 }
@@ -38,7 +39,8 @@ main > header {
   border-bottom: 1px solid var(--edge);
 }
 
-h1, h2 { margin: 0; font-family: var(--font-heading) }
+h1, h2, aside h3 { margin: 0 }
+h1, h2 { font-family: var(--font-heading) }
 h1 { font-size: 1.5rem; font-style: italic; font-weight: 500; color: var(--frost) }
 
 main > aside {

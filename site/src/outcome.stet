@@ -60,6 +60,7 @@ pub view Outcome() {
         "Another storm"
       </button>
     </div>
+    <p>"The doors still work. Try them, and watch the snow."</p>
   </section>
 }
 

@@ -1,5 +1,5 @@
-import test_tabs { BrowserTab, css }
-import ./helpers { basils_night, chalk, open_game, swing, tally }
+import test_tabs { BrowserTab, css, wait }
+import ./helpers { basils_night, chalk, color_near, open_game, swing, tally }
 
 with test_tabs
 
@@ -62,4 +62,21 @@ test "after the knock, even a double one, the result and the clock stand" {
   swing(tab, 1)
   expect tab.is_disabled("Chalk Ada’s room")
   expect tally(tab) == ["1", "1", "12:00"] and outcome(tab)[0] == "3 of 3 stars"
+}
+
+// Looks across the corridor, a little to the west of a hook.
+fn has_snow_by(tab: BrowserTab, hook: Str) -> Bool {
+  List
+    .filled_by(12, step => F64(step) * 5.0 - 28.0)
+    .any(down => color_near(tab, "Ribbon on hook {hook}", -20.0, down).a > 0)
+}
+
+test "flakes show the flow only after the knock, and only where air is moving" {
+  tab = open_game(basils_night)
+  chalk(tab, "Basil")
+  wait(6s)
+  expect not has_snow_by(tab, "A")
+  tab.click("Knock on 1 door")
+  wait(6s)
+  expect has_snow_by(tab, "A") and not has_snow_by(tab, "B")
 }

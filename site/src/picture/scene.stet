@@ -2,13 +2,16 @@
 // changes it.
 import browser
 import math { pi }
+import ../rules/air
 import ../rules/round { Round }
 import ../rules/verdict
 import ./bedroom
 import ./blizzard
 import ./brush { Pen }
 import ./fittings
+import ./flurry { Flurry }
 import ./layout { Camera }
+import ./snowflakes
 import ./vector { Area }
 
 data Ribbon { pull: F64 = 0.0, flutter: F64 = 0.0 }
@@ -20,6 +23,7 @@ pub type Scene {
   doors: List<F64>,
   ribbons: List<Ribbon>,
   revealed: F64 = 0.0,
+  snow: Flurry,
 }
 
 pub fn Scene.new(game: Round) -> Scene {
@@ -27,6 +31,7 @@ pub fn Scene.new(game: Round) -> Scene {
     indoors: layout.footprint(game.house).map(area => area.grown(layout.half_wall)),
     doors: List.filled_by(game.house.doors.size, door => openness(game, door)),
     ribbons: List.filled(game.house.hooks.size, Ribbon {}),
+    snow: Flurry(game.house),
   }
 }
 
@@ -36,8 +41,12 @@ fn openness(game: Round, door: Int) -> F64 {
 
 pub fn Scene.advance(edit self, game: Round, seconds: F64) {
   @time += seconds
+  if game.has_knocked {
+    @revealed = min(@revealed + 2.0 * seconds, 1.0)
+    @snow.advance(air.flow(game.house, game.windows, game.doors), seconds)
+  }
+
   ease = 1.0 - (-9.0 * seconds).exp()
-  if game.has_knocked { @revealed = min(@revealed + 2.0 * seconds, 1.0) }
   for door in 0..@doors.size { @doors[door] += (openness(game, door) - @doors[door]) * ease }
   for hook in 0..@ribbons.size {
     edit ribbon = @ribbons[hook]
@@ -50,6 +59,7 @@ pub fn Scene.advance(edit self, game: Round, seconds: F64) {
 pub fn Scene.paint(self, pen: Pen, game: Round, camera: Camera) {
   blizzard.paint(pen, game.house.wind, camera.in_sight(), @indoors, @time)
   @paint_bedrooms(pen, game, camera)
+  snowflakes.paint(pen, @snow.flakes, @time)
   @paint_fittings(pen, game)
 }
 

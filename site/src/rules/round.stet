@@ -34,9 +34,10 @@ pub fn Round.new(night: Night, storm: Storm) -> Round {
   house = night.plan()
   windows = placement.choose(house, night.open_windows, storm)
     else panic("this house has no fair place for its windows")
-  doors = Subset { bits: ways(house.doors.size) - 1 }
-  Round { night, house, windows, doors }
+  Round { night, house, windows, doors: every_door(house) }
 }
+
+fn every_door(house: Plan) -> Subset { Subset { bits: ways(house.doors.size) - 1 } }
 
 // What a ribbon on this hook shows, or would show, as the doors stand.
 pub fn Round.reading(self, hook: Int) -> Reading { ribbon.survey(@house, @windows, @doors)[hook] }
@@ -68,7 +69,7 @@ pub fn Round.play(edit self, move: Move) {
     :chalk(bedroom) if 0 <= bedroom < @house.bedrooms.size and not @has_knocked => {
       @suspects = @suspects.toggled(bedroom)
     }
-    :knock if @suspects.count() > 0 => @has_knocked = true
+    :knock if @suspects.count() > 0 => @knock()
     else => return
   }
 }
@@ -84,6 +85,13 @@ fn Round.hang(edit self, hook: Int) {
   if @ribbons.size == @night.ribbons { _ = @ribbons.remove(0) }
   @ribbons.push(hook)
   @spend_a_minute()
+  @take_notes()
+}
+
+// The caretaker props every door open on the way, so that the whole flow can be seen.
+fn Round.knock(edit self) {
+  @has_knocked = true
+  @doors = every_door(@house)
   @take_notes()
 }
 

@@ -1,3 +1,5 @@
+import ./air
+
 fn after(moves: [Move]) -> Round {
   var game = Round(:tuesday, 1)
   for move in moves { game.play(move) }
@@ -32,5 +34,19 @@ test "a ribbon never disagrees with its earlier note" (steps: List<(Bool, u8)>) 
   for (is_door, which) in steps {
     game.play(if is_door { :swing(which % 4) } else { :ribbon(which % 3) })
     for hook in game.ribbons { expect game.noted(game.doors, hook) == game.reading(hook) }
+  }
+}
+
+test "the knock sends air through every open window, however the doors were left" (
+  night: Night,
+  storm: Storm,
+) {
+  var game = Round(night, storm)
+  for door in 0..game.house.doors.size { game.play(:swing(door)) }
+  game.play(:chalk(0))
+  game.play(:knock)
+  drafts = air.flow(game.house, game.windows, game.doors)
+  for bedroom in game.windows.members() {
+    expect ribbon.level_of(drafts[game.house.bedrooms[bedroom].opening].puffs) != :still
   }
 }
