@@ -1,5 +1,6 @@
 // The column beside the picture, which says what's wanted and how the night is going.
 import ./game
+import ./notebook { Key, Notebook }
 import ./outcome { Knock, Outcome }
 import ./rules/houses { Night }
 import ./words
@@ -25,6 +26,8 @@ pub view Panel() {
     <p class="lesson">{lesson(@night)}</p>
     <Tally night={@night}/>
     if game.tonight.has_knocked { <Outcome/> } else { <Knock/> }
+    <Notebook key={game.rounds_begun}/>
+    <Key/>
   </aside>
 }
 

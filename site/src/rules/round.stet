@@ -37,7 +37,7 @@ pub fn Round.new(night: Night, storm: Storm) -> Round {
   Round { night, house, windows, doors: every_door(house) }
 }
 
-fn every_door(house: Plan) -> Subset { Subset { bits: ways(house.doors.size) - 1 } }
+pub fn every_door(house: Plan) -> Subset { Subset { bits: ways(house.doors.size) - 1 } }
 
 // What a ribbon on this hook shows, or would show, as the doors stand.
 pub fn Round.reading(self, hook: Int) -> Reading { ribbon.survey(@house, @windows, @doors)[hook] }

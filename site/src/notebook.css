@@ -1,0 +1,29 @@
+section { display: grid; grid-template-columns: minmax(0, 1fr); gap: 0.4rem }
+p, dd, .unread { margin: 0; color: var(--dim); font-size: 0.8rem }
+
+.notebook { --background: var(--night); --card: var(--night); --muted: var(--panel); --border: var(--edge) }
+.notebook :global(:is(th, td)) { padding: 0.25rem 0.2rem; text-align: center }
+.notebook :global(tr:has(.current)) { --row-background: #222b50 }
+.current { color: var(--lamp); font-weight: 700 }
+
+.key { display: grid; grid-template-columns: auto 1fr; align-items: center; gap: 0.15rem 0.75rem; margin: 0 }
+dt { display: flex; align-items: center; gap: 0.5rem; color: inherit }
+
+.level {
+  display: inline-flex;
+  align-items: center;
+  justify-content: center;
+  min-width: 1.3rem;
+  height: 1.3rem;
+  padding: 0 0.25rem;
+  border-radius: 0.35rem;
+  font-size: 0.8rem;
+  font-weight: 700;
+  vertical-align: middle;
+}
+
+.still { background: #323c62; color: #d5dcf0 }
+.faint { background: #633f62; color: white }
+.steady { background: #b23a55; color: white }
+.strong { background: #ff8a8a; color: #38090f }
+.gale { background: #ffe3d6; color: #38090f }

@@ -1,0 +1,85 @@
+// Every reading so far, with a row for each setting of the doors, and the key to the five levels.
+import fields
+import extra/data_table { Column }
+import ./controls { Arrow }
+import ./game
+import ./rules/ribbon { Level }
+import ./rules/round { Round }
+import ./rules/subset { Subset }
+import ./words
+
+pub data Setting { open_doors: u32, shut_doors: Text }
+pub Setting is fields.Fields
+
+// The newest comes first.
+fn settings_tried(tonight: Round) -> List<Setting> {
+  var settings = List<Setting>()
+  for open_doors in Set.of(tonight.notes.map(note => note.doors.bits)) {
+    shut = round.every_door(tonight.house).differences(Subset { bits: open_doors }).members()
+    shut_doors = if shut.is_empty() { "none" } else { shut.map(door => words.door(door)).join(" ") }
+    settings.push(Setting { open_doors, shut_doors })
+  }
+
+  settings.reversed()
+}
+
+fn columns_for(hooks: [Text]) -> List<Column> {
+  var columns: List<Column> = [
+    data_table.column("shut_doors", "Shut", sortable: false, cell_class: "wrap"),
+  ]
+  for hook in hooks { columns.push(data_table.column(hook, hook, has_data: false)) }
+
+  columns
+}
+
+pub view Notebook() {
+  live hooks = List.filled_by(game.house.hooks.size, hook => words.hook(hook))
+  live table = data_table.table(
+    settings_tried(game.tonight),
+    setting => setting.shut_doors,
+    columns_for(@hooks),
+    is_paged: false,
+  )
+
+  <section class="notebook">
+    <h3>"Notebook"</h3>
+    if game.tonight.notes.is_empty() {
+      <p>
+        "Hang a ribbon, and its readings will be noted here. Each door you swing or ribbon you hang takes a minute."
+      </p>
+    } else {
+      <data_table.Table table={@table} label="Readings" cards={false} style.max-height="14rem">
+        view cell(setting, field) { <Entry setting={setting} hook={@hooks.find(field)}/> }
+      </data_table.Table>
+    }
+  </section>
+}
+
+view Entry(setting: Setting, hook: Size?) {
+  live doors = Subset { bits: setting.open_doors }
+
+  match hook {
+    none => <span class.current={@doors == game.tonight.doors}>{setting.shut_doors}</span>
+    some(index) => {
+      if game.tonight.noted(@doors, index) is some(reading) {
+        <span class="level {reading.level.name}" role="img" aria-label={words.reading(reading)}>
+          <Arrow reading={reading}/>"{Int(reading.level)}"
+        </span>
+      } else {
+        <span class="unread" role="img" aria-label="Not read">"·"</span>
+      }
+    }
+  }
+}
+
+pub view Key() {
+  <section>
+    <h3>"Reading a ribbon"</h3>
+    <dl class="key">
+      for level in Level.all {
+        <dt><span class="level {level.name}">"{Int(level)}"</span>{level.label}</dt>
+        <dd>{level.meaning}</dd>
+      }
+    </dl>
+  </section>
+}
