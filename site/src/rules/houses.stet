@@ -1,15 +1,16 @@
 // The caretaker's week. Each night is spent in another house, which has something new to teach.
 import ./plan { Plan }
 
-// Matron makes her round this many `minutes` after midnight.
+// Matron makes her round this many `minutes` after midnight. That's a few more than the cat needs
+// on her unluckiest night.
 pub table Night | day: Str    | house: Str         | open_windows: Int | ribbons: Int | minutes: Int {
   monday        | "Monday"    | "The Lodge"        | 1                 | 1            | 5
   tuesday       | "Tuesday"   | "Junior House"     | 2                 | 2            | 12
   wednesday     | "Wednesday" | "The Long Gallery" | 3                 | 2            | 16
   thursday      | "Thursday"  | "The Old Stables"  | 2                 | 2            | 10
-  friday        | "Friday"    | "The Crooked Wing" | 3                 | 2            | 16
-  saturday      | "Saturday"  | "The Quadrangle"   | 3                 | 2            | 18
-  sunday        | "Sunday"    | "School House"     | 4                 | 3            | 20
+  friday        | "Friday"    | "The Crooked Wing" | 3                 | 2            | 14
+  saturday      | "Saturday"  | "The Quadrangle"   | 3                 | 2            | 14
+  sunday        | "Sunday"    | "School House"     | 4                 | 3            | 16
 }
 
 pub fn Night.next(self) -> Night? { Night.all.get(Int(self) + 1) }

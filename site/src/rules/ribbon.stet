@@ -16,6 +16,9 @@ pub type Heading = north | east | south | west
 // A ribbon that hangs still doesn't give away which way the air is creeping.
 pub data Reading { level: Level, heading: Heading? }
 
+// What a ribbon on this hook showed while these doors were open.
+pub data Note { doors: Subset, hook: Int, reading: Reading }
+
 pub fn level_of(puffs: Int) -> Level {
   if puffs < one_window / 50 { return :still }
   if puffs < one_window * 4 / 10 { return :faint }

@@ -1,8 +1,9 @@
 // One night's play, from the first ribbon to the knock.
+import ./cat { Advice }
 import ./houses { Night }
 import ./placement
 import ./plan { Plan }
-import ./ribbon { Reading }
+import ./ribbon { Note, Reading }
 import ./subset { Subset, ways }
 
 // A night and a storm together decide which windows are open.
@@ -10,10 +11,9 @@ pub const storm_count = 9999
 pub type Storm = Int where 1 <= it <= storm_count
 
 // Each of the first three reverses itself when it's made again.
-pub type Move = swing(door: Int) | ribbon(hook: Int) | chalk(bedroom: Int) | knock
+pub type Move = swing(door: Int) | ribbon(hook: Int) | chalk(bedroom: Int) | ask_cat | knock
 
-// What a ribbon on this hook showed while these doors were open.
-pub data Note { doors: Subset, hook: Int, reading: Reading }
+pub const minutes_to_ask = 2
 
 pub type Round {
   pub readonly night: Night,
@@ -24,6 +24,8 @@ pub type Round {
   pub readonly ribbons: List<Int> = [],
   pub readonly notes: List<Note> = [],
   pub readonly suspects: Subset = Subset {},
+  // What the cat has advised, until it has been followed.
+  pub readonly advice: Advice? = none,
   pub readonly minutes: Int = 0,
   pub readonly has_knocked: Bool = false,
 }
@@ -53,6 +55,21 @@ pub fn Round.noted(self, doors: Subset, hook: Int) -> Reading? {
   @notes.first_where(note => note.doors == doors and note.hook == hook)?.reading
 }
 
+// The next move that this advice calls for, or none if it has been followed.
+pub fn Round.step_toward(self, advice: Advice) -> Move? {
+  match advice {
+    :watch(doors, hook) if @noted(doors, hook) is none => {
+      door = @doors.differences(doors).members().first() else return :ribbon(hook)
+      :swing(door)
+    }
+    :accuse(bedrooms) if not @has_knocked => {
+      bedroom = @suspects.differences(bedrooms).members().first() else return :knock
+      :chalk(bedroom)
+    }
+    else => none
+  }
+}
+
 // A move that names something the house hasn't got is ignored, since it may come from an old save.
 pub fn Round.play(edit self, move: Move) {
   claim identical(@house, old @house) and @windows == old @windows
@@ -69,6 +86,7 @@ pub fn Round.play(edit self, move: Move) {
     :chalk(bedroom) if 0 <= bedroom < @house.bedrooms.size and not @has_knocked => {
       @suspects = @suspects.toggled(bedroom)
     }
+    :ask_cat if @advice is none and not @has_knocked => @ask_cat()
     :knock if @suspects.count() > 0 => @knock()
     else => return
   }
@@ -88,9 +106,16 @@ fn Round.hang(edit self, hook: Int) {
   @take_notes()
 }
 
+fn Round.ask_cat(edit self) {
+  possible = cat.possibilities(@house, @night.open_windows, @notes)
+  @advice = cat.advise(@house, possible, @doors, @ribbons)
+  @minutes += minutes_to_ask
+}
+
 // The caretaker props every door open on the way, so that the whole flow can be seen.
 fn Round.knock(edit self) {
   @has_knocked = true
+  @advice = none
   @doors = every_door(@house)
   @take_notes()
 }
@@ -103,4 +128,6 @@ fn Round.take_notes(edit self) {
   for hook in @ribbons.filter(hook => @noted(@doors, hook) is none) {
     @notes.push(Note { doors: @doors, hook, reading: @reading(hook) })
   }
+
+  if @advice is some(advice) and @step_toward(advice) is none { @advice = none }
 }

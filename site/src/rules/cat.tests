@@ -1,0 +1,38 @@
+import ./houses { Night }
+import ./round { Round, Storm }
+import ./verdict
+
+// Plays as the cat would, without spending the time to ask her.
+fn think_like_the_cat(night: Night, storm: Storm) -> Round {
+  var game = Round(night, storm)
+  while not game.has_knocked {
+    possible = possibilities(game.house, night.open_windows, game.notes)
+    advice = advise(game.house, possible, game.doors, game.ribbons) else panic("the cat is stumped")
+    while game.step_toward(advice) is some(move) { game.play(move) }
+  }
+
+  game
+}
+
+test "a draft at the Lodge's first hook but not its second leaves the first two bedrooms" {
+  var game = Round(:monday, 2)
+  game.play(:ribbon(0))
+  expect possibilities(game.house, 1, game.notes).size == 4
+  game.play(:ribbon(1))
+  expect possibilities(game.house, 1, game.notes) == [Subset.of([0]), Subset.of([1])]
+}
+
+test "reasoning from the ribbons alone earns three stars" (night: Night, storm: Storm) {
+  set_time_limit(120s)
+  expect verdict.stars(think_like_the_cat(night, storm)) == 3
+}
+
+test "advice is paid for once, and lasts until it has been followed" {
+  var game = Round(:monday, 2)
+  for _ in 0..2 { game.play(:ask_cat) }
+  expect game.minutes == 2 and game.advice == :watch(game.doors, 1)
+  game.play(:ribbon(0))
+  expect game.advice is not none
+  game.play(:ribbon(1))
+  expect game.advice is none
+}
