@@ -5,6 +5,7 @@ import ./rules/round { Move, Round, Storm }
 
 pub var tonight = linked_round() else Round(:monday, any_storm())
 pub live house = @tonight.house
+pub var last_move: Move? = none
 
 // The picture starts afresh whenever this changes.
 pub var rounds_begun = 0
@@ -19,7 +20,11 @@ fn linked_round() -> Round? {
 
 pub fn begin(night: Night) {
   @tonight = Round(night, any_storm())
+  @last_move = none
   @rounds_begun += 1
 }
 
-pub fn play(move: Move) { @tonight.play(move) }
+pub fn play(move: Move) {
+  @tonight.play(move)
+  @last_move = move
+}

@@ -64,11 +64,12 @@ test "after the knock, even a double one, the result and the clock stand" {
   expect tally(tab) == ["1", "1", "12:00"] and outcome(tab)[0] == "3 of 3 stars"
 }
 
-// Looks across the corridor, a little to the west of a hook.
+// Looks across the corridor, a little to the west of a hook. Snow is bluish, and lamplight isn't.
 fn has_snow_by(tab: BrowserTab, hook: Str) -> Bool {
-  List
-    .filled_by(12, step => F64(step) * 5.0 - 28.0)
-    .any(down => color_near(tab, "Ribbon on hook {hook}", -20.0, down).a > 0)
+  List.filled_by(12, step => F64(step) * 5.0 - 28.0).any(down => {
+    color = color_near(tab, "Ribbon on hook {hook}", -20.0, down)
+    color.a > 0 and color.b >= color.r
+  })
 }
 
 test "flakes show the flow only after the knock, and only where air is moving" {

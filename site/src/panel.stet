@@ -1,5 +1,6 @@
 // The column beside the picture, which says what's wanted and how the night is going.
 import ./game
+import ./hint { Hint }
 import ./notebook { Key, Notebook }
 import ./outcome { Knock, Outcome }
 import ./rules/houses { Night }
@@ -25,7 +26,12 @@ pub view Panel() {
     </hgroup>
     <p class="lesson">{lesson(@night)}</p>
     <Tally night={@night}/>
-    if game.tonight.has_knocked { <Outcome/> } else { <Knock/> }
+    if game.tonight.has_knocked {
+      <Outcome/>
+    } else {
+      <Knock/>
+      <Hint/>
+    }
     <Notebook key={game.rounds_begun}/>
     <Key/>
   </aside>

@@ -3,16 +3,18 @@
 import browser
 import math { pi }
 import ../rules/air
-import ../rules/round { Round }
+import ../rules/round { Move, Round }
 import ../rules/verdict
 import ./bedroom
 import ./blizzard
 import ./brush { Pen }
+import ./figures
 import ./fittings
 import ./flurry { Flurry }
 import ./layout { Camera }
 import ./snowflakes
-import ./vector { Area }
+import ./vector { Area, Vector }
+import ./walker { Walker }
 
 data Ribbon { pull: F64 = 0.0, flutter: F64 = 0.0 }
 
@@ -24,6 +26,8 @@ pub type Scene {
   ribbons: List<Ribbon>,
   revealed: F64 = 0.0,
   snow: Flurry,
+  caretaker: Walker,
+  cat: Walker,
 }
 
 pub fn Scene.new(game: Round) -> Scene {
@@ -32,6 +36,8 @@ pub fn Scene.new(game: Round) -> Scene {
     doors: List.filled_by(game.house.doors.size, door => openness(game, door)),
     ribbons: List.filled(game.house.hooks.size, Ribbon {}),
     snow: Flurry(game.house),
+    caretaker: Walker(game.house, game.house.bedrooms[0].hall),
+    cat: Walker(game.house, game.house.bedrooms[game.house.bedrooms.size - 1].hall),
   }
 }
 
@@ -39,8 +45,12 @@ fn openness(game: Round, door: Int) -> F64 {
   if game.doors.has(door) { 1.0 } else { 0.0 }
 }
 
-pub fn Scene.advance(edit self, game: Round, seconds: F64) {
+fn advised_move(game: Round) -> Move? { game.step_toward(try game.advice) }
+
+pub fn Scene.advance(edit self, game: Round, last_move: Move?, seconds: F64) {
   @time += seconds
+  @caretaker.attend(game.house, last_move, 520.0 * seconds)
+  @cat.attend(game.house, advised_move(game), 300.0 * seconds)
   if game.has_knocked {
     @revealed = min(@revealed + 2.0 * seconds, 1.0)
     @snow.advance(air.flow(game.house, game.windows, game.doors), seconds)
@@ -60,7 +70,17 @@ pub fn Scene.paint(self, pen: Pen, game: Round, camera: Camera) {
   blizzard.paint(pen, game.house.wind, camera.in_sight(), @indoors, @time)
   @paint_bedrooms(pen, game, camera)
   snowflakes.paint(pen, @snow.flakes, @time)
+  @paint_figures(pen)
   @paint_fittings(pen, game)
+}
+
+// They keep to opposite sides of the corridor, clear of the ribbons.
+fn Scene.paint_figures(self, pen: Pen) {
+  aside = Vector(16.0, 21.0)
+  brush.placed(pen, @cat.position + aside, @cat.facing, () => figures.paint_cat(pen, @time))
+  brush.placed(pen, @caretaker.position - aside, @caretaker.facing, () => {
+    figures.paint_caretaker(pen, @time)
+  })
 }
 
 fn Scene.paint_fittings(self, pen: Pen, game: Round) {
@@ -68,12 +88,14 @@ fn Scene.paint_fittings(self, pen: Pen, game: Round) {
     brush.along(pen, game.house, link, () => {
       // A porch's door opens into the porch, to keep the corridor clear.
       if game.house.spaces[game.house.links[link].from].kind == :porch { pen.rotate(pi) }
+      if advised_move(game) == :swing(door) { figures.paint_beacon(pen, @time) }
       fittings.paint_door(pen, @doors[door])
     })
   }
 
   for hook, ribbon in @ribbons {
     brush.along(pen, game.house, game.house.hooks[hook], () => {
+      if advised_move(game) == :ribbon(hook) { figures.paint_beacon(pen, @time) }
       fittings.paint_cord(pen)
       if game.ribbons.has(hook) { fittings.paint_ribbon(pen, ribbon.pull, ribbon.flutter) }
     })
