@@ -6,11 +6,11 @@
   --font-heading: "Iowan Old Style", "Palatino Linotype", Palatino, Georgia, "Liberation Serif", serif;
   --night: #0d1226;
   --panel: #171e39;
-  --edge: #2c365c;
+  --trim: #2c365c;
   --lamp: #f0bd66;
   --frost: #bfe0ff;
   --found: #8fe0a8;
-  --secondary: var(--edge);
+  --secondary: var(--trim);
   --dim: #a3afcf;
   --ribbon: #ff8a8a;
 }
@@ -36,7 +36,7 @@ main > header {
   justify-content: space-between;
   gap: 0.1rem 1rem;
   padding: 0.4rem 1.25rem;
-  border-bottom: 1px solid var(--edge);
+  border-bottom: 1px solid var(--trim);
 }
 
 h1, h2, aside h3 { margin: 0 }
@@ -49,7 +49,7 @@ main > aside {
   gap: 0.9rem;
   padding: 1.1rem 1.25rem;
   overflow-y: auto;
-  border-left: 1px solid var(--edge);
+  border-left: 1px solid var(--trim);
 }
 
 main > aside > * { flex: none }
@@ -76,10 +76,10 @@ hgroup p, aside h3 {
 }
 
 .week button:hover { background: var(--panel) }
-.week button[aria-current="true"] { background: var(--edge); color: white }
+.week button[aria-current="true"] { background: var(--trim); color: white }
 
 @media (max-width: 52rem) {
-  main { grid-template: auto max(24rem, 100svh - 13rem) auto / minmax(0, 1fr); height: auto }
+  main { grid-template: auto max(24rem, 100svh - 14.5rem) auto / minmax(0, 1fr); height: auto }
   main > header { padding-inline: 0.75rem }
   main > aside { border: 0; overflow: visible; padding: 0.75rem }
   h1 { font-size: 1.25rem }

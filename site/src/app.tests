@@ -1,10 +1,29 @@
-import test_tabs { css, open_tab }
+import test_tabs { css, wait }
+import ./helpers { open_game, ribbon, swing }
 
 with test_tabs
 
 test "the week starts at the Lodge, and any night can be chosen" {
-  tab = open_tab("/")
+  tab = open_game("/")
   expect tab.texts(css("h2")) == ["The Lodge"]
   tab.click("Saturday")
   expect tab.texts(css("h2")) == ["The Quadrangle"]
+}
+
+test "the largest house and its notebook fit a phone and a laptop" {
+  (width, height) = each((360, 740), (1280, 720))
+  tab = open_game("/?night=sunday&storm=2")
+  tab.resize(width, height)
+  wait(500ms)
+  for hook in ["A", "B", "C", "D", "E", "F"] { ribbon(tab, hook) }
+  expect not tab.overflows_horizontally(css("html"))
+  for box in tab.bounding_boxes(css(".notebook .level")) { expect box.x + box.width <= F64(width) }
+
+  picture = tab.bounding_box(css("#scene"))
+  for box in tab.bounding_boxes(css(".tag, .pin button")) {
+    expect picture.x <= box.x and box.x + box.width <= picture.x + picture.width
+  }
+
+  // A click fails if another control covers its target.
+  for door in 1..=8 { swing(tab, door) }
 }

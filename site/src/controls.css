@@ -21,8 +21,8 @@ button, button:hover { background: none }
 }
 
 .name small { font: italic 0.9em/1 var(--font-heading); color: inherit }
-.faces-north .name { bottom: 0.35em }
-.faces-south .name { top: 0.35em }
+.faces-north .name, .turned .faces-south .name { inset-block: auto 0.35em }
+.faces-south .name, .turned .faces-north .name { inset-block: 0.35em auto }
 [aria-pressed="true"] .name { background: white; color: #1b2340 }
 .is-found .name { background: var(--found); color: #0d2a18 }
 .is-woken .name { background: var(--ribbon); color: #38090f }
@@ -83,6 +83,7 @@ button, button:hover { background: none }
 }
 
 .tag.beside { top: 50%; left: calc(50% + 1.9em); translate: 0 -50% }
+.tag.beside.leftward { left: auto; right: calc(50% + 1.9em) }
 .tag.pencil { background: #232a45; color: #c5cde4; font-style: italic; font-weight: 400 }
 
 .arrow { display: inline-flex; rotate: calc(var(--heading) + var(--north, 0deg)) }
@@ -111,5 +112,5 @@ button, button:hover { background: none }
 .vane.windy { background: #dbe7f8; color: #1b2a52 }
 .vane.north { top: 0.6rem }
 .vane.south { bottom: 0.6rem }
-.vane.turned { inset: 50% auto auto 0.2rem; translate: 0 -50%; writing-mode: vertical-rl }
-.vane.turned.north { left: auto; right: 0.2rem }
+.turned .vane { inset: 50% auto auto 0.2rem; translate: 0 -50%; writing-mode: vertical-rl }
+.turned .vane.north { left: auto; right: 0.2rem }

@@ -10,8 +10,12 @@ import ./rules/verdict
 import ./words
 
 pub view Controls(camera: Camera) {
-  <div class="controls" style.font-size="{(14.0 * camera.scale).clamp(11.0, 18.0)}px">
-    for side in Side.all { <Weathervane side={side} camera={camera}/> }
+  <div
+    class="controls"
+    class.turned={camera.is_turned}
+    style.font-size="{(14.0 * camera.scale).clamp(11.0, 18.0)}px"
+  >
+    for side in Side.all { <Weathervane side={side}/> }
     for bedroom in 0..game.house.bedrooms.size { <Bedroom bedroom={bedroom} camera={camera}/> }
     for door in 0..game.house.doors.size { <Door door={door} camera={camera}/> }
     for hook in 0..game.house.hooks.size { <Hook hook={hook} camera={camera}/> }
@@ -25,8 +29,8 @@ view Pin(point: Vector, camera: Camera, children: view()) {
   <div class="pin" style.left="{@place.x}px" style.top="{@place.y}px">children()</div>
 }
 
-view Weathervane(side: Side, camera: Camera) {
-  <p class="vane {side.name}" class.turned={camera.is_turned} class.windy={side == game.house.wind}>
+view Weathervane(side: Side) {
+  <p class="vane {side.name}" class.windy={side == game.house.wind}>
     if side == game.house.wind {
       "{side.name} · windy side · air comes in"
     } else {
@@ -87,8 +91,9 @@ view Hook(hook: Int, camera: Camera) {
 
   link = game.house.hooks.get(hook) else return
   runs_across = game.house.links[link].runs_east() != camera.is_turned
+  point = layout.gap_point(game.house, link)
 
-  <Pin point={layout.gap_point(game.house, link)} camera={camera}>
+  <Pin point={point} camera={camera}>
     <button
       class="plain fitting hook"
       aria-label="Ribbon on hook {words.hook(hook)}"
@@ -101,7 +106,12 @@ view Hook(hook: Int, camera: Camera) {
     // The same doors always give the same reading, so an earlier one still shows, in pencil.
     <div aria-live="polite" aria-atomic="true">
       if game.tonight.noted(game.tonight.doors, hook) is some(reading) {
-        <p class="tag" class.pencil={not @is_hung} class.beside={not runs_across}>
+        <p
+          class="tag"
+          class.pencil={not @is_hung}
+          class.beside={not runs_across}
+          class.leftward={camera.to_screen(point).x > camera.screen.x / 2.0}
+        >
           <Arrow reading={reading}/>
           <span aria-hidden="true">{reading.level.label}</span>
           <span class="sr-only">"{words.hook(hook)}: {words.reading(reading)}"</span>

@@ -1,8 +1,9 @@
 section { display: grid; grid-template-columns: minmax(0, 1fr); gap: 0.4rem }
 p, dd, .unread { margin: 0; color: var(--dim); font-size: 0.8rem }
 
-.notebook { --background: var(--night); --card: var(--night); --muted: var(--panel); --border: var(--edge) }
-.notebook :global(:is(th, td)) { padding: 0.25rem 0.2rem; text-align: center }
+.notebook :global(tr) { --row-background: var(--night) }
+.notebook :global(th) { background: var(--night) }
+.notebook :global(:is(th, td)) { min-width: 0; height: 1.9rem; border-color: var(--trim); padding: 0.25rem 0.2rem; text-align: center }
 .notebook :global(tr:has(.current)) { --row-background: #222b50 }
 .current { color: var(--lamp); font-weight: 700 }
 

@@ -5,7 +5,7 @@ import ./controls { Arrow }
 import ./game
 import ./rules/ribbon { Level }
 import ./rules/round { Round }
-import ./rules/subset { Subset }
+import ./rules/subset { Subset, ways }
 import ./words
 
 pub data Setting { open_doors: u32, shut_doors: Text }
@@ -34,11 +34,13 @@ fn columns_for(hooks: [Text]) -> List<Column> {
 
 pub view Notebook() {
   live hooks = List.filled_by(game.house.hooks.size, hook => words.hook(hook))
+
+  // One page holds every setting of the doors.
   live table = data_table.table(
     settings_tried(game.tonight),
     setting => setting.shut_doors,
     columns_for(@hooks),
-    is_paged: false,
+    query: data_table.Query { page_size: ways(game.house.doors.size) },
   )
 
   <section class="notebook">

@@ -7,7 +7,7 @@ p { color: var(--dim); font-size: 0.8rem }
   justify-items: center;
   gap: 0.55rem;
   padding: 1rem 0.75rem;
-  border: 1px solid var(--edge);
+  border: 1px solid var(--trim);
   border-radius: 0.6rem;
   outline: none;
   background: var(--panel);

@@ -1,6 +1,6 @@
 .lesson { color: #cdd5ea; line-height: 1.5 }
 
-.tally { display: flex; gap: 1px; border-radius: 0.6rem; overflow: hidden }
+.tally { display: flex; margin: 0; gap: 1px; border-radius: 0.6rem; overflow: hidden }
 
 .tally div {
   flex: auto;
@@ -14,3 +14,10 @@
 dt { color: var(--dim); font-size: 0.75rem }
 dd { margin: 0; font: 1.5rem var(--font-heading); font-variant-numeric: lining-nums tabular-nums }
 .late dd { color: var(--ribbon) }
+
+/* On a phone, what's needed during play comes straight after the picture. */
+@media (max-width: 52rem) {
+  .tally, aside > :global(:is(.knock, .hint, .outcome)) { order: -1 }
+  .tally div { padding-block: 0.25rem }
+  dd { font-size: 1.2rem }
+}
