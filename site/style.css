@@ -62,7 +62,9 @@ hgroup p, aside h3 {
   color: var(--lamp);
 }
 
-.week { display: flex; gap: 0.25rem }
+.tools { display: flex }
+.week { display: flex; gap: 0.25rem; margin-left: auto }
+.week .stars { font-size: 0.58rem }
 
 .week button {
   display: grid;

@@ -1,30 +1,69 @@
 // The page's state: which night it is, and what the player has done so far.
 import router
+import storage
+import ./rules/diary { Attempt, Diary }
 import ./rules/houses { Night }
-import ./rules/round { Move, Round, Storm }
+import ./rules/round { Move, Storm }
+import ./rules/verdict { Stars }
 
-pub var tonight = linked_round() else Round(:monday, any_storm())
+live saved = storage.slot("diary", Diary {})
+
+pub var attempt = linked_attempt() else @saved.value.latest() else fresh_attempt(:monday)
+
+// This is always what replaying the attempt would give. It's kept because that's slow.
+pub var tonight = @attempt.replay()
 pub live house = @tonight.house
-pub var last_move: Move? = none
 
 // The picture starts afresh whenever this changes.
 pub var rounds_begun = 0
 
-fn any_storm() -> Storm { 1 + Random.below(round.storm_count) }
+pub fn best(night: Night) -> Stars { @saved.value.best(night) }
 
-// An address such as ?night=friday&storm=12 names one puzzle.
-fn linked_round() -> Round? {
-  night = try Night.from_name(try router.query("night"))
-  Round(night, try Storm.of(try (try router.query("storm")).to_int()))
+fn fresh_attempt(night: Night) -> Attempt {
+  Attempt { night, storm: 1 + Random.below(round.storm_count) }
 }
 
-pub fn begin(night: Night) {
-  @tonight = Round(night, any_storm())
-  @last_move = none
+// An address such as ?night=friday&storm=12 names one puzzle.
+fn linked_attempt() -> Attempt? {
+  night = try Night.from_name(try router.query("night"))
+  storm = try Storm.of(try (try router.query("storm")).to_int())
+  if @saved.value.attempt(night) is some(begun) and begun.storm == storm { return begun }
+  Attempt { night, storm }
+}
+
+// A link is used once, or else a reload would go back to it from a later night.
+task use_up_link {
+  if router.query("night") is none { return }
+  save()
+  router.replace("/")
+}
+
+// Picks a night up where it was left.
+pub fn go_to(night: Night) {
+  if night != @tonight.night { begin(@saved.value.attempt(night) else fresh_attempt(night)) }
+}
+
+// Many storms open the same windows, so this looks for one that doesn't.
+pub fn another_storm() {
+  var next = fresh_attempt(@tonight.night)
+  while next.replay().windows == @tonight.windows { next = fresh_attempt(@tonight.night) }
+  begin(next)
+}
+
+fn begin(chosen: Attempt) {
+  @attempt = chosen
+  @tonight = chosen.replay()
   @rounds_begun += 1
+  save()
 }
 
 pub fn play(move: Move) {
   @tonight.play(move)
-  @last_move = move
+  @attempt.moves.push(move)
+  save()
+}
+
+fn save() {
+  (so_far, stars) = (@attempt, verdict.stars(@tonight))
+  @saved.change(kept => kept.record(so_far, stars))
 }

@@ -54,11 +54,9 @@ pub view Outcome() {
     </ul>
     <div class="row">
       if game.tonight.night.next() is some(next) {
-        <button class.primary={@stars >= 2} on.click={game.begin(next)}>"On to {next.day}"</button>
+        <button class.primary={@stars >= 2} on.click={game.go_to(next)}>"On to {next.day}"</button>
       }
-      <button class.primary={@stars < 2} on.click={game.begin(game.tonight.night)}>
-        "Another storm"
-      </button>
+      <button class.primary={@stars < 2} on.click={game.another_storm()}>"Another storm"</button>
     </div>
     <p>"The doors still work. Try them, and watch the snow."</p>
   </section>

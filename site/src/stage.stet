@@ -53,7 +53,7 @@ fn animate(canvas: HTMLCanvasElement) {
     now = await Window.next_frame()
 
     // A hidden tab gets no frames, so a long gap counts as a short one.
-    shown.advance(game.tonight, game.last_move, min(now - last_frame, 250.0) / 1000.0)
+    shown.advance(game.tonight, game.attempt.moves.last(), min(now - last_frame, 250.0) / 1000.0)
     last_frame = now
   }
 }

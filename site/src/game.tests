@@ -1,0 +1,60 @@
+import test_tabs { css }
+import ./helpers { basils_night, chalk, open_game, readings, ribbon, swing, tally }
+
+with test_tabs
+
+test "a half-played night survives a reload, a visit to another night and its own button" {
+  tab = open_game(basils_night)
+  ribbon(tab, "A")
+  swing(tab, 1)
+  chalk(tab, "Cleo")
+  tab.click("Friday")
+  tab.reload()
+  expect tab.texts(css("h2")) == ["The Crooked Wing"]
+  for _ in 0..2 { tab.click("Monday") }
+  expect readings(tab) == ["A: Still"] and tally(tab) == ["1", "0", "12:02"]
+  expect tab.is_visible("Chalked: Cleo. You only knock once.")
+}
+
+test "another storm opens another window, and a worse result doesn't cost the night's stars" {
+  tab = open_game(basils_night)
+  chalk(tab, "Basil")
+  tab.click("Knock on 1 door")
+  tab.click("Another storm")
+  chalk(tab, "Basil")
+  tab.click("Knock on 1 door")
+  tab.reload()
+  expect tab.is_visible("Still snowing indoors")
+  expect tab.name_of(css("[aria-label=Monday] .stars")) == "3 of 3 stars"
+  expect tab.name_of(css("[aria-label=Tuesday] .stars")) == "0 of 3 stars"
+}
+
+test "two tabs on different nights keep each other's moves" {
+  (first, second) = (open_game(basils_night), open_game("/?night=tuesday&storm=1"))
+  swing(first, 1)
+  swing(second, 1)
+  swing(first, 2)
+  second.click("Monday")
+  first.click("Tuesday")
+  expect tally(second)[2] == "12:02" and tally(first)[2] == "12:01"
+}
+
+test "a broken link and a damaged diary both lead to a fresh Monday" {
+  tab = open_game("/?night=friday&storm=0")
+  expect tab.texts(css("h2")) == ["The Lodge"]
+  swing(tab, 1)
+  tab.store(:local, "diary", "[nonsense")
+  tab.reload()
+  expect tally(tab) == ["1", "1", "12:00"]
+}
+
+test "a copied link gives a friend the same puzzle, unplayed" {
+  tab = open_game(basils_night)
+  swing(tab, 1)
+  tab.click("Copy a link to this puzzle")
+  expect (tab.copied() else "").ends_with(basils_night)
+  tab.store(:local, "diary", none)
+  tab.visit(basils_night)
+  ribbon(tab, "A")
+  expect readings(tab) == ["A: Steady, blowing west"]
+}
