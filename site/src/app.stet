@@ -4,6 +4,7 @@ import icons { Icon }
 import widgets/toasts
 import widgets/tooltips
 import ./game
+import ./help { Help }
 import ./outcome { StarRow }
 import ./panel { Panel }
 import ./rules/houses { Night }
@@ -40,7 +41,18 @@ view Week() {
 }
 
 view Tools() {
+  var shows_help = false
+
+  if @shows_help { <Help on.close={@shows_help = false}/> }
   <div class="tools">
+    <button
+      class="ghost icon"
+      aria-label="How to play"
+      data-tip="How to play"
+      on.click={@shows_help = true}
+    >
+      <Icon name={icons.circle_question_mark}/>
+    </button>
     <button
       class="ghost icon"
       aria-label="Copy a link to this puzzle"

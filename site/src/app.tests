@@ -11,6 +11,7 @@ test "the week starts at the Lodge, and any night can be chosen" {
 }
 
 test "the largest house and its notebook fit a phone and a laptop" {
+  set_time_limit(120s)
   (width, height) = each((360, 740), (1280, 720))
   tab = open_game("/?night=sunday&storm=2")
   tab.resize(width, height)
@@ -26,4 +27,17 @@ test "the largest house and its notebook fit a phone and a laptop" {
 
   // A click fails if another control covers its target.
   for door in 1..=8 { swing(tab, door) }
+}
+
+test "the rules open and close" {
+  tab = open_game("/")
+  tab.click("How to play")
+  expect tab.is_visible("Someone has left a window open")
+  tab.press("escape")
+  expect not tab.is_visible("Someone has left a window open")
+}
+
+test "random clicks and reloads never break the page" {
+  set_time_limit(120s)
+  open_game("/?night=sunday&storm=3").run_random_steps(40)
 }

@@ -7,7 +7,7 @@ import ./rules/houses { Night }
 import ./words
 
 table lesson(night: Night) -> Str {
-  :monday    => "Air comes in at the open window, slips under that bedroom’s door and leaves by the porch. Hang your ribbon on a lettered hook, then shut a numbered door. Did the draft stop?"
+  :monday    => "One of these sleepers has left a window open. Can you tell who, without waking the rest? The air slips under their door and leaves by the stone porch. Hang your ribbon on a lettered hook, then shut a numbered door. Did the draft stop?"
   :tuesday   => "A gale from porch to porch drowns out everything. With only the sheltered porch open, windy windows blow toward it. With only the windy porch open, sheltered windows draw from it."
   :wednesday => "Hooks are scarce here, so count. With one porch open, a steady ribbon is about one window’s worth of air, a strong one is two and a gale is three."
   :thursday  => "The stables have no porch. Whatever comes in at one window has to leave by the other, so find where the draft begins and where it ends."
