@@ -1,4 +1,4 @@
-import test_tabs { BrowserTab, css, wait }
+import test_tabs { BrowserTab, TestColor, css, wait }
 import ./helpers { basils_night, color_near, open_game, readings, ribbon, swing, tally }
 
 with test_tabs
@@ -25,11 +25,13 @@ test "the only ribbon moves, and its old reading stays in pencil while the doors
   expect tab.count(css(".pencil")) == 0
 }
 
+// The paint along a line across the corridor, this far to the right of hook A.
+fn colors_across(tab: BrowserTab, right: F64) -> List<TestColor> {
+  List.filled_by(15, step => color_near(tab, "Ribbon on hook A", right, F64(step) * 4.0 - 28.0))
+}
+
 fn has_ribbon_at(tab: BrowserTab, right: F64) -> Bool {
-  List.filled_by(15, step => F64(step) * 4.0 - 28.0).any(down => {
-    color = color_near(tab, "Ribbon on hook A", right, down)
-    color.a > 200 and color.r > 200 and color.g < 110
-  })
+  colors_across(tab, right).any(color => color.a > 200 and color.r > 200 and color.g < 110)
 }
 
 test "the canvas streams a ribbon downwind, and closes a door across the corridor" {
@@ -48,4 +50,15 @@ test "a door can be worked from the keyboard" {
   tab = open_game(basils_night)
   tab.press_in("Door 2 open", "enter")
   expect tab.attribute("Door 2 open", "aria-pressed") == "false"
+}
+
+test "with reduced motion, each move gives a picture that holds still" {
+  tab = open_game(basils_night)
+  tab.set_reduced_motion(true)
+  ribbon(tab, "A")
+  wait(1s)
+  expect has_ribbon_at(tab, -45.0)
+  before = colors_across(tab, -45.0)
+  wait(1s)
+  expect colors_across(tab, -45.0) == before
 }

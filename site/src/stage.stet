@@ -48,12 +48,23 @@ fn animate(canvas: HTMLCanvasElement) {
   var shown = Scene(game.tonight)
   var last_frame = await Window.next_frame()
   loop {
-    pen = brush.fresh_pen(canvas, @camera) else return
-    shown.paint(pen, game.tonight, @camera)
     now = await Window.next_frame()
+    pen = brush.fresh_pen(canvas, @camera) else return
+    is_calm = Window.matches_media("(prefers-reduced-motion: reduce)")
+    if is_calm {
+      shown.settle(game.tonight, game.attempt.moves.last())
+    } else {
+      // A hidden tab gets no frames, so a long gap counts as a short one.
+      shown.advance(game.tonight, game.attempt.moves.last(), min(now - last_frame, 250.0) / 1000.0)
+    }
 
-    // A hidden tab gets no frames, so a long gap counts as a short one.
-    shown.advance(game.tonight, game.attempt.moves.last(), min(now - last_frame, 250.0) / 1000.0)
+    shown.paint(pen, game.tonight, @camera)
     last_frame = now
+    if is_calm { await next_change() }
   }
+}
+
+fn next_change() {
+  painted = (game.attempt.moves.size, @camera)
+  await until (game.attempt.moves.size, @camera) != painted
 }

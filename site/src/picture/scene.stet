@@ -66,6 +66,12 @@ pub fn Scene.advance(edit self, game: Round, last_move: Move?, seconds: F64) {
   }
 }
 
+// Skips ahead until the flow has filled the house, for someone who wants still pictures.
+pub fn Scene.settle(edit self, game: Round, last_move: Move?) {
+  for _ in 0..80 { @advance(game, last_move, 0.15) }
+  @time = 0.0
+}
+
 pub fn Scene.paint(self, pen: Pen, game: Round, camera: Camera) {
   blizzard.paint(pen, game.house.wind, camera.in_sight(), @indoors, @time)
   @paint_bedrooms(pen, game, camera)
