@@ -1,5 +1,5 @@
 // How air moves through a house. It's counted in whole puffs, so that every room balances exactly.
-import ./plan { Gap, Plan, first_indoor_space, sheltered_side, windy_side }
+import ./plan { Gap, Link, Plan, first_indoor_space, sheltered_side, windy_side }
 import ./pressure
 import ./subset { Subset }
 
@@ -29,6 +29,11 @@ fn is_open(gap: Gap, windows: Subset, doors: Subset) -> Bool {
   }
 }
 
+spec fn follows(draft: Draft, link: Link) -> Bool {
+  (draft.from == link.from and draft.to == link.to)
+    or (draft.from == link.to and draft.to == link.from)
+}
+
 spec fn entering(drafts: [Draft], space: Int) -> Int {
   drafts.sum(draft => if draft.to == space { draft.puffs } else { 0 })
 }
@@ -40,6 +45,7 @@ spec fn leaving(drafts: [Draft], space: Int) -> Int {
 // The draft along each of the house's links, while these windows and doors are open.
 pub fn flow(house: Plan, windows: Subset, doors: Subset) -> List<Draft> {
   claim result.size == house.links.size
+  claim every index, link in house.links { follows(result[index], link) }
 
   // The air that enters each room balances the air that leaves it.
   claim every space in first_indoor_space..house.spaces.size {
@@ -68,6 +74,7 @@ pub fn flow(house: Plan, windows: Subset, doors: Subset) -> List<Draft> {
 
 fn set_quotas(house: Plan, windows: Subset, doors: Subset) -> List<Draft> {
   claim result.size == house.links.size
+  claim every index, link in house.links { follows(result[index], link) }
   claim every index, draft in result {
     draft.puffs == 0
       and (draft.quota == 0
