@@ -10,7 +10,6 @@
   --lamp: #f0bd66;
   --frost: #bfe0ff;
   --found: #8fe0a8;
-  --secondary: var(--trim);
   --dim: #a3afcf;
   --ribbon: #ff8a8a;
 }
@@ -63,7 +62,7 @@ hgroup p, aside h3 {
 }
 
 .tools { display: flex }
-.week { display: flex; gap: 0.25rem; margin-left: auto }
+.week { display: flex; gap: 0.25rem; margin-left: auto; outline: none }
 .week .stars { font-size: 0.58rem }
 
 .week button {

@@ -25,7 +25,7 @@ view Page() {
 }
 
 view Week() {
-  <nav class="week" aria-label="Nights">
+  <nav id="week" class="week" tabindex="-1" aria-label="Nights">
     for night in Night.all {
       <button
         class="plain"

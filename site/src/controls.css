@@ -100,7 +100,7 @@ button, button:hover { background: none }
   padding-block: 0.4em;
   padding-inline: 1em;
   border-radius: 1em;
-  background: #0d1226b0;
+  background: var(--night);
   color: var(--dim);
   font-size: 0.68rem;
   font-weight: 600;

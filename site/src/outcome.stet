@@ -1,6 +1,7 @@
 // The knock, and what came of it.
 import icons { Icon }
 import ./game
+import ./rules/houses { Night }
 import ./rules/verdict { Fate, Stars }
 import ./words
 
@@ -54,12 +55,23 @@ pub view Outcome() {
     </ul>
     <div class="row">
       if game.tonight.night.next() is some(next) {
-        <button class.primary={@stars >= 2} on.click={game.go_to(next)}>"On to {next.day}"</button>
+        <button class.primary={@stars >= 2} on.click={move_on(event, next)}>
+          "On to {next.day}"
+        </button>
       }
-      <button class.primary={@stars < 2} on.click={game.another_storm()}>"Another storm"</button>
+      <button class.primary={@stars < 2} on.click={move_on(event, game.tonight.night)}>
+        "Another storm"
+      </button>
     </div>
     <p>"The doors still work. Try them, and watch the snow."</p>
   </section>
+}
+
+fn move_on(click: PointerEvent, night: Night) {
+  // A phone scrolls these buttons to where Knock was, so a double knock would skip the snow.
+  if click.click_count > 1 { return }
+  if night == game.tonight.night { game.another_storm() } else { game.go_to(night) }
+  Window.focus("week")
 }
 
 pub view StarRow(stars: Stars) {

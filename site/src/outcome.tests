@@ -81,3 +81,14 @@ test "flakes show the flow only after the knock, and only where air is moving" {
   wait(6s)
   expect has_snow_by(tab, "A") and not has_snow_by(tab, "B")
 }
+
+test "on a phone, a double click doesn't skip the outcome, and the next night starts in view" {
+  tab = open_game(basils_night)
+  tab.resize(390, 760)
+  wait(500ms)
+  chalk(tab, "Basil")
+  tab.double_click("Knock on 1 door")
+  tab.click("On to Tuesday")
+  expect tab.bounding_box(css("#scene")).y >= 0.0
+  expect tab.bounding_box(css(".lesson")).y < 680.0
+}

@@ -18,6 +18,7 @@ dd { margin: 0; font: 1.5rem var(--font-heading); font-variant-numeric: lining-n
 /* On a phone, what's needed during play comes straight after the picture. */
 @media (max-width: 52rem) {
   .tally, aside > :global(:is(.knock, .hint, .outcome)) { order: -1 }
+  .lesson.unread { order: -2; font-size: 0.9rem }
   .tally div { padding-block: 0.25rem }
   dd { font-size: 1.2rem }
 }

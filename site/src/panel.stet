@@ -24,7 +24,7 @@ pub view Panel() {
       <p>"{@night.day} night"</p>
       <h2>{@night.house}</h2>
     </hgroup>
-    <p class="lesson">{lesson(@night)}</p>
+    <p class="lesson" class.unread={game.attempt.moves.is_empty()}>{lesson(@night)}</p>
     <Tally night={@night}/>
     if game.tonight.has_knocked {
       <Outcome/>

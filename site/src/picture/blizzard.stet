@@ -25,7 +25,7 @@ pub fn paint(pen: Pen, wind: Side, sight: Area, indoors: [Area], time: F64) {
       (lane, pace) = (dice.float(), layer.speed * (0.7 + 0.6 * dice.float()) / sight.height)
       age = (dice.float() + time * pace).floor_mod(1.0)
       (tail, head) =
-        (position(wind, sight, lane, age - pace * 0.022), position(wind, sight, lane, age))
+        (position(wind, sight, lane, age - pace * 0.009), position(wind, sight, lane, age))
       pen.move_to(tail.x, tail.y)
       pen.line_to(head.x, head.y)
     }
