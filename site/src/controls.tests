@@ -62,3 +62,11 @@ test "with reduced motion, each move gives a picture that holds still" {
   wait(1s)
   expect colors_across(tab, -45.0) == before
 }
+
+test "the windy side is labeled as the night's wind blows" {
+  tab = open_game(basils_night)
+  expect tab.texts(css(".vane"))
+    == ["north · windy side · air comes in", "south · sheltered side · air goes out"]
+  tab.click("Wednesday")
+  expect tab.texts(css(".vane.windy")) == ["south · windy side · air comes in"]
+}

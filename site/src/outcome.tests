@@ -92,3 +92,26 @@ test "on a phone, a double click doesn't skip the outcome, and the next night st
   expect tab.bounding_box(css("#scene")).y >= 0.0
   expect tab.bounding_box(css(".lesson")).y < 680.0
 }
+
+// The Lodge's windows are at the top of its bedrooms. A shut pane is dark, and an open one is pale.
+fn windows_drawn_open(tab: BrowserTab) -> List<Text> {
+  var open = List<Text>()
+  for sleeper in ["Ada", "Basil", "Cleo", "Dev"] {
+    room = "Chalk {sleeper}’s room"
+    pane = color_near(tab, room, 0.0, -0.605 * tab.bounding_box(room).height)
+    if pane.g > 160 { open.push(sleeper) }
+  }
+
+  open
+}
+
+test "nothing gives the open window away until the knock, and then only it is drawn open" {
+  tab = open_game(basils_night)
+  chalk(tab, "Dev")
+  wait(1s)
+  expect windows_drawn_open(tab).is_empty()
+  expect tab.texts(css(".bedroom")) == ["Ada", "Basil", "Cleo", "Dev"]
+  tab.click("Knock on 1 door")
+  wait(1s)
+  expect windows_drawn_open(tab) == ["Basil"]
+}

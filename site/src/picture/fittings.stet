@@ -1,7 +1,7 @@
 // The doors and ribbons. Each is drawn from the middle of its link, with x running along it.
 import browser
 import math { pi }
-import ../rules/ribbon { Reading }
+import ../rules/ribbon { Heading, Reading }
 import ./brush { Pen, line, slab }
 import ./vector { Vector }
 
@@ -53,6 +53,10 @@ fn tail(pull: F64, flutter: F64, side: F64) -> List<Vector> {
     along * (part * (30.0 + 13.0 * strength)) + along.turned() * ripple
   })
 }
+
+// Links run east or south, so north and west are against them.
+expect Heading.all.map(heading => pull_of(Reading { level: :strong, heading }))
+  == [-3.0, 3.0, 3.0, -3.0]
 
 test "a ribbon reaches further downwind at each level" {
   flutter = F64(each(0..7))
