@@ -18,7 +18,7 @@ body { background: var(--night) }
 
 main {
   display: grid;
-  grid-template: auto minmax(0, 1fr) / minmax(0, 1fr) 23rem;
+  grid-template: auto minmax(0, 1fr) / minmax(0, 1fr);
   height: 100dvh;
   min-height: 30rem;
   background: var(--night);
@@ -27,8 +27,11 @@ main {
 /* Every arrow on the page turns with the picture. */
 main:has(.sideways) { --north: 90deg }
 
+.night { display: grid; grid-template: minmax(0, 1fr) / minmax(0, 1fr) 23rem; gap: 0; margin: 0; padding: 0 }
+.night > * { margin: 0 }
+
 main > header {
-  grid-column: 1 / -1;
+  outline: none;
   display: flex;
   flex-wrap: wrap;
   align-items: center;
@@ -42,7 +45,7 @@ h1, h2, aside h3 { margin: 0 }
 h1, h2 { font-family: var(--font-heading) }
 h1 { font-size: 1.5rem; font-style: italic; font-weight: 500; color: var(--frost) }
 
-main > aside {
+.night > aside {
   display: flex;
   flex-direction: column;
   gap: 0.9rem;
@@ -51,7 +54,7 @@ main > aside {
   border-left: 1px solid var(--trim);
 }
 
-main > aside > * { flex: none }
+.night > aside > * { flex: none }
 hgroup h2 { font-size: 1.7rem; font-weight: 500 }
 
 hgroup p, aside h3 {
@@ -62,7 +65,8 @@ hgroup p, aside h3 {
 }
 
 .tools { display: flex }
-.week { display: flex; gap: 0.25rem; margin-left: auto; outline: none }
+.week { display: flex; gap: 0.25rem; margin-left: auto; border: 0; box-shadow: none }
+.week abbr { text-decoration: none; cursor: inherit }
 .week .stars { font-size: 0.58rem }
 
 .week button {
@@ -72,17 +76,21 @@ hgroup p, aside h3 {
   gap: 0;
   width: 3.4rem;
   min-height: 2.6rem;
+  padding: 0;
+  border: 0;
+  box-shadow: none;
   border-radius: 0.5rem;
   color: var(--dim);
 }
 
 .week button:hover { background: var(--panel) }
-.week button[aria-current="true"] { background: var(--trim); color: white }
+.week button[aria-selected="true"] { background: var(--trim); color: white }
 
 @media (max-width: 52rem) {
-  main { grid-template: auto max(24rem, 100svh - 14.5rem) auto / minmax(0, 1fr); height: auto }
+  main { height: auto }
+  .night { grid-template: max(24rem, 100svh - 14.5rem) auto / minmax(0, 1fr) }
   main > header { padding-inline: 0.75rem }
-  main > aside { border: 0; overflow: visible; padding: 0.75rem }
+  .night > aside { border: 0; overflow: visible; padding: 0.75rem }
   h1 { font-size: 1.25rem }
   .week { order: 1; width: 100% }
   .week button { flex: 1; width: auto }

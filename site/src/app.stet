@@ -1,6 +1,7 @@
 // Snow in the Dormitory: find the open windows by the drafts that they make.
 import browser
 import icons { Icon }
+import widgets/tabs
 import widgets/toasts
 import widgets/tooltips
 import ./game
@@ -12,32 +13,34 @@ import ./stage { Stage }
 
 view Page() {
   <main class="dark">
-    <header>
+    <header id="top" tabindex="-1">
       <h1>"Snow in the Dormitory"</h1>
       <Week/>
       <Tools/>
     </header>
-    <Stage/>
-    <Panel/>
+    <tabs.Panel id="nights" class="night">
+      <Stage/>
+      <Panel/>
+    </tabs.Panel>
     <tooltips.Tooltips delay={900ms}/>
     <toasts.ToastList/>
   </main>
 }
 
 view Week() {
-  <nav id="week" class="week" tabindex="-1" aria-label="Nights">
-    for night in Night.all {
-      <button
-        class="plain"
-        aria-label={night.day}
-        aria-current={night == game.tonight.night}
-        on.click={game.go_to(night)}
-      >
-        {night.day.first_bytes(3)}
-        <StarRow stars={game.best(night)}/>
-      </button>
+  <tabs.Tabs
+    id="nights"
+    class="week"
+    aria-label="Nights"
+    items={Night.all}
+    selected={game.tonight.night}
+    on.select={game.go_to(value)}
+  >
+    view label(night) {
+      <abbr title={night.day}>{night.day.first_bytes(3)}</abbr>
+      <StarRow stars={game.best(night)}/>
     }
-  </nav>
+  </tabs.Tabs>
 }
 
 view Tools() {

@@ -1,12 +1,12 @@
 import test_tabs { css, wait }
-import ./helpers { open_game, ribbon, swing }
+import ./helpers { choose_night, open_game, ribbon, swing }
 
 with test_tabs
 
 test "the week starts at the Lodge, and any night can be chosen" {
   tab = open_game("/")
   expect tab.texts(css("h2")) == ["The Lodge"]
-  tab.click("Saturday")
+  choose_night(tab, "Saturday")
   expect tab.texts(css("h2")) == ["The Quadrangle"]
 }
 

@@ -1,5 +1,7 @@
 import test_tabs { BrowserTab, TestColor, css, wait }
-import ./helpers { basils_night, color_near, open_game, readings, ribbon, swing, tally }
+import ./helpers {
+  basils_night, color_near, choose_night, open_game, readings, ribbon, swing, tally,
+}
 
 with test_tabs
 
@@ -67,6 +69,6 @@ test "the windy side is labeled as the night's wind blows" {
   tab = open_game(basils_night)
   expect tab.texts(css(".vane"))
     == ["north · windy side · air comes in", "south · sheltered side · air goes out"]
-  tab.click("Wednesday")
+  choose_night(tab, "Wednesday")
   expect tab.texts(css(".vane.windy")) == ["south · windy side · air comes in"]
 }

@@ -1,5 +1,5 @@
 import test_tabs { css }
-import ./helpers { basils_night, chalk, open_game, readings, ribbon, swing, tally }
+import ./helpers { basils_night, chalk, choose_night, open_game, readings, ribbon, swing, tally }
 
 with test_tabs
 
@@ -8,10 +8,10 @@ test "a half-played night survives a reload, a visit to another night and its ow
   ribbon(tab, "A")
   swing(tab, 1)
   chalk(tab, "Cleo")
-  tab.click("Friday")
+  choose_night(tab, "Friday")
   tab.reload()
   expect tab.texts(css("h2")) == ["The Crooked Wing"]
-  for _ in 0..2 { tab.click("Monday") }
+  for _ in 0..2 { choose_night(tab, "Monday") }
   expect readings(tab) == ["A: Still"] and tally(tab) == ["1", "0", "12:02"]
   expect tab.is_visible("Chalked: Cleo. You only knock once.")
 }
@@ -25,8 +25,8 @@ test "another storm opens another window, and a worse result doesn't cost the ni
   tab.click("Knock on 1 door")
   tab.reload()
   expect tab.is_visible("Still snowing indoors")
-  expect tab.name_of(css("[aria-label=Monday] .stars")) == "3 of 3 stars"
-  expect tab.name_of(css("[aria-label=Tuesday] .stars")) == "0 of 3 stars"
+  expect tab.name_of(css("[title=Monday] + .stars")) == "3 of 3 stars"
+  expect tab.name_of(css("[title=Tuesday] + .stars")) == "0 of 3 stars"
 }
 
 test "two tabs on different nights keep each other's moves" {
@@ -34,8 +34,8 @@ test "two tabs on different nights keep each other's moves" {
   swing(first, 1)
   swing(second, 1)
   swing(first, 2)
-  second.click("Monday")
-  first.click("Tuesday")
+  choose_night(second, "Monday")
+  choose_night(first, "Tuesday")
   expect tally(second)[2] == "12:02" and tally(first)[2] == "12:01"
 }
 

@@ -12,6 +12,7 @@ pub fn open_game(address: Str) -> BrowserTab {
   tab
 }
 
+pub fn choose_night(tab: BrowserTab, day: Str) { tab.click(css("[role=tab]:has([title={day}])")) }
 pub fn swing(tab: BrowserTab, door: Int) { tab.click("Door {door} open") }
 pub fn ribbon(tab: BrowserTab, hook: Str) { tab.click("Ribbon on hook {hook}") }
 pub fn chalk(tab: BrowserTab, sleeper: Str) { tab.click("Chalk {sleeper}’s room") }

@@ -1,5 +1,5 @@
 import test_tabs { css }
-import ./helpers { open_game, ribbon, swing }
+import ./helpers { choose_night, open_game, ribbon, swing }
 
 with test_tabs
 
@@ -16,6 +16,6 @@ test "the notebook has a row for each setting of the doors, and starts empty eac
   expect tab.name_of(css("tr:has(.current) .steady")) == "Steady, blowing east"
   expect tab.count(css(".notebook .to-east")) == 4
 
-  tab.click("Monday")
+  choose_night(tab, "Monday")
   expect tab.count(css(".notebook tr")) == 0
 }

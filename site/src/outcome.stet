@@ -71,7 +71,7 @@ fn move_on(click: PointerEvent, night: Night) {
   // A phone scrolls these buttons to where Knock was, so a double knock would skip the snow.
   if click.click_count > 1 { return }
   if night == game.tonight.night { game.another_storm() } else { game.go_to(night) }
-  Window.focus("week")
+  Window.focus("top")
 }
 
 pub view StarRow(stars: Stars) {
