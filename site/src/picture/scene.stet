@@ -26,6 +26,8 @@ pub type Scene {
   ribbons: List<Ribbon>,
   revealed: F64 = 0.0,
   snow: Flurry,
+  // The flakes start in a gust that dies away, so that they fill a large house quickly.
+  gust: F64 = 4.0,
   caretaker: Walker,
   cat: Walker,
 }
@@ -53,7 +55,8 @@ pub fn Scene.advance(edit self, game: Round, last_move: Move?, seconds: F64) {
   @cat.attend(game.house, advised_move(game), 300.0 * seconds)
   if game.has_knocked {
     @revealed = min(@revealed + 2.0 * seconds, 1.0)
-    @snow.advance(air.flow(game.house, game.windows, game.doors), seconds)
+    @snow.advance(air.flow(game.house, game.windows, game.doors), seconds * (1.0 + @gust))
+    @gust *= (-seconds / 1.5).exp()
   }
 
   ease = 1.0 - (-9.0 * seconds).exp()
