@@ -58,3 +58,32 @@ test "a copied link gives a friend the same puzzle, unplayed" {
   ribbon(tab, "A")
   expect readings(tab) == ["A: Steady, blowing west"]
 }
+
+// The rules' own tests run as native code, and this runs the JavaScript that players get.
+test "each night's link opens the windows that it always has" {
+  set_time_limit(120s)
+  (night, sleepers) = each(
+    ("monday", "Basil"),
+    ("tuesday", "Finn and Greta"),
+    ("wednesday", "Cleo, Finn and Kofi"),
+    ("thursday", "Basil and Greta"),
+    ("friday", "Cleo, Finn and Kofi"),
+    ("saturday", "Ada, Cleo and Jun"),
+    ("sunday", "Ada, Edie, Hugo and Ivy"),
+  )
+  tab = open_game("/?night={night}&storm=2")
+  chalk(tab, "Dev")
+  tab.click("Knock on 1 door")
+  expect tab.texts(css(".outcome li")) == ["Left in the snow: {sleepers}", "Woken for nothing: Dev"]
+}
+
+test "a diary that the first release saved still reads back as the same night" {
+  moves = `[{"ribbon":1},{"swing":0},"ask_cat",{"chalk":0},{"chalk":6},"knock"]`
+  played = `{"night":"tuesday","storm":1,"moves":` + moves + `}`
+  tab = open_game("/")
+  tab.store(:local, "diary", `{"entries":[{"attempt":` + played + `,"best":3}]}`)
+  tab.reload()
+  expect tab.texts(css(".outcome h3, .outcome li")) == ["A perfect round", "Found: Ada and Greta"]
+  expect tally(tab) == ["2", "1", "12:04"]
+  expect tab.texts(css(".notebook tr:has(.level)")) == ["1 · 2 ·", "none · 4 ·"]
+}
