@@ -32,7 +32,19 @@ pub type Plan {
   pub readonly doors: List<Int> = [],
   pub readonly hooks: List<Int> = [],
 }
-  claim every link in @hooks { 0 <= link < @links.size }
+  claim every link in @hooks {
+    0 <= link < @links.size and runs_as_drawn(@spaces, @links[link])
+  }
+
+// Which way one space lies from another, in columns to the east and rows to the south.
+pub spec fn offset(spaces: [Space], from: Int, to: Int) -> (Int, Int)? {
+  (start, end) = (try spaces.get(from), try spaces.get(to))
+  (end.spot.column - start.spot.column, end.spot.row - start.spot.row)
+}
+
+spec fn runs_as_drawn(spaces: [Space], link: Link) -> Bool {
+  offset(spaces, link.from, link.to) == some(if link.runs_east() { (2, 0) } else { (0, 2) })
+}
 
 pub fn Link.runs_east(self) -> Bool { @spot.column % 2 == 1 }
 
@@ -78,6 +90,7 @@ fn Plan.add_link(edit self, mark: u8, spot: Spot) {
   }
 
   (across, down) = (spot.column % 2, spot.row % 2)
+  if across + down != 1 { panic("a link isn't between two spaces") }
   from = @space_at(spot.column - across, spot.row - down)
   to = @space_at(spot.column + across, spot.row + down)
   @links.push(Link { from, to, gap, spot })

@@ -20,6 +20,15 @@ pub data Reading { level: Level, heading: Heading? }
 pub data Note { doors: Subset, hook: Int, reading: Reading }
 
 pub fn level_of(puffs: Int) -> Level {
+  // A window's worth is 100,000 puffs.
+  claim match result {
+    :still => puffs < 2_000
+    :faint => 2_000 <= puffs < 40_000
+    :steady => 40_000 <= puffs < 130_000
+    :strong => 130_000 <= puffs < 220_000
+    :gale => 220_000 <= puffs
+  }
+
   if puffs < one_window / 50 { return :still }
   if puffs < one_window * 4 / 10 { return :faint }
   if puffs < one_window * 13 / 10 { return :steady }
@@ -32,6 +41,7 @@ pub proof fn more_air_never_reads_lower(less: Int, more: Int) {
 }
 
 pub fn read(link: Link, draft: Draft) -> Reading {
+  claim result.level == level_of(draft.puffs)
   claim (result.heading is none) == (result.level == :still)
 
   level = level_of(draft.puffs)
@@ -46,8 +56,33 @@ table heading_along(runs_east: Bool, is_forward: Bool) -> Heading {
   false | false => :north
 }
 
+// The reading has the draft's level. Unless that's still, it points across the floor plan from the
+// space that the air leaves to the one that it enters.
+pub spec fn shows(house: Plan, reading: Reading, draft: Draft) -> Bool {
+  way = plan.offset(house.spaces, draft.from, draft.to)
+  reading.level == level_of(draft.puffs) and match reading.heading {
+    none => reading.level == :still
+    some(heading) => reading.level != :still and way == some(step(heading))
+  }
+}
+
+// Neighboring spaces are two characters apart in a drawing, where north is up.
+spec fn step(heading: Heading) -> (Int, Int) {
+  match heading {
+    :north => (0, -2)
+    :east => (2, 0)
+    :south => (0, 2)
+    :west => (-2, 0)
+  }
+}
+
 // What a ribbon would show on each of the house's hooks.
 pub fn survey(house: Plan, windows: Subset, doors: Subset) -> List<Reading> {
+  claim result.size == house.hooks.size
+  claim every hook, link in house.hooks {
+    shows(house, result[hook], air.flow(house, windows, doors)[link])
+  }
+
   drafts = air.flow(house, windows, doors)
   house.hooks.map(link => read(house.links[link], drafts[link]))
 }
