@@ -86,3 +86,13 @@ pub fn survey(house: Plan, windows: Subset, doors: Subset) -> List<Reading> {
   drafts = air.flow(house, windows, doors)
   house.hooks.map(link => read(house.links[link], drafts[link]))
 }
+
+// What a ribbon would show on this hook, or none if the house has no such hook.
+pub fn reading_at(house: Plan, windows: Subset, doors: Subset, hook: Int) -> Reading? {
+  survey(house, windows, doors).get(hook)
+}
+
+// With these windows open, a ribbon would have shown just what the note says.
+pub spec fn explains(house: Plan, windows: Subset, note: Note) -> Bool {
+  reading_at(house, windows, note.doors, note.hook) == note.reading
+}

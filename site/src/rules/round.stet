@@ -1,4 +1,5 @@
 // One night's play, from the first ribbon to the knock.
+import ./air
 import ./cat { Advice }
 import ./houses { Night }
 import ./placement
@@ -31,6 +32,15 @@ pub type Round {
 }
   claim @windows.count() == @night.open_windows and placement.can_be_deduced(@house, @windows)
   claim @ribbons.size <= @night.ribbons
+  // Every note is true, and every ribbon that's hanging has a note for the doors as they stand.
+  claim every note in @notes { ribbon.explains(@house, @windows, note) }
+  claim every hook in @ribbons {
+    0 <= hook < @house.hooks.size and has_note(@notes, @doors, hook)
+  }
+
+spec fn has_note(notes: [Note], doors: Subset, hook: Int) -> Bool {
+  any note in notes { note.doors == doors and note.hook == hook }
+}
 
 pub fn Round.new(night: Night, storm: Storm) -> Round {
   house = night.plan()
@@ -41,18 +51,33 @@ pub fn Round.new(night: Night, storm: Storm) -> Round {
 
 pub fn every_door(house: Plan) -> Subset { Subset { bits: ways(house.doors.size) - 1 } }
 
-// What a ribbon on this hook shows, or would show, as the doors stand.
-pub fn Round.reading(self, hook: Int) -> Reading { ribbon.survey(@house, @windows, @doors)[hook] }
+// What the notebook has for this hook and these doors. The page gets all its readings from here.
+pub fn Round.noted(self, doors: Subset, hook: Int) -> Reading? {
+  claim (result is not none) == has_note(@notes, doors, hook)
+  claim if result is some(reading) {
+    ribbon.shows(@house, reading, air.flow(@house, @windows, doors)[@house.hooks[hook]])
+  }
+
+  @notes.first_where(note => note.doors == doors and note.hook == hook)?.reading
+}
 
 // Whatever else has happened in between, the same door settings give the same readings.
 pub proof fn same_doors_read_the_same(earlier: Round, later: Round, hook: Int) {
   require identical(earlier.house, later.house) and earlier.windows == later.windows
-  claim if earlier.doors == later.doors { earlier.reading(hook) == later.reading(hook) }
+  require earlier.doors == later.doors and earlier.ribbons.has(hook) and later.ribbons.has(hook)
+  claim earlier.noted(earlier.doors, hook) is not none
+  claim earlier.noted(earlier.doors, hook) == later.noted(later.doors, hook)
 }
 
-// What the notebook has for this hook and these doors.
-pub fn Round.noted(self, doors: Subset, hook: Int) -> Reading? {
-  @notes.first_where(note => note.doors == doors and note.hook == hook)?.reading
+// Once every test has been noted, no other choice of as many windows fits the notebook.
+pub proof fn a_full_notebook_has_one_answer(game: Round, guess: Subset) {
+  require every bits in 0..ways(game.house.doors.size) {
+    every hook in 0..game.house.hooks.size { has_note(game.notes, Subset { bits }, hook) }
+  }
+
+  require guess.bits < ways(game.house.bedrooms.size) and guess.count() == game.night.open_windows
+  require every note in game.notes { ribbon.explains(game.house, guess, note) }
+  claim guess == game.windows
 }
 
 // The next move that this advice calls for, or none if it has been followed.
@@ -79,6 +104,12 @@ pub fn Round.play(edit self, move: Move) {
     @has_knocked and @suspects == old @suspects and @minutes == old @minutes
   }
 
+  // Nothing is rubbed out of the notebook, and all that's added is what a ribbon now shows.
+  claim @notes.starts_with(old @notes)
+  claim every index in (old @notes).size..@notes.size {
+    @notes[index].doors == @doors and @ribbons.has(@notes[index].hook)
+  }
+
   match move {
     :swing(door) if 0 <= door < @house.doors.size => @swing(door)
     :ribbon(hook) if @ribbons.has(hook) => @ribbons.retain(other => other != hook)
@@ -93,17 +124,19 @@ pub fn Round.play(edit self, move: Move) {
 }
 
 fn Round.swing(edit self, door: Int) {
-  @doors = @doors.toggled(door)
   @spend_a_minute()
-  @take_notes()
+  @arrange(@doors.toggled(door), @ribbons)
 }
 
 // If there's no ribbon to spare, this moves the one that has hung the longest.
 fn Round.hang(edit self, hook: Int) {
-  if @ribbons.size == @night.ribbons { _ = @ribbons.remove(0) }
-  @ribbons.push(hook)
+  require 0 <= hook < @house.hooks.size
+
+  var ribbons = @ribbons
+  if ribbons.size == @night.ribbons { _ = ribbons.remove(0) }
+  ribbons.push(hook)
   @spend_a_minute()
-  @take_notes()
+  @arrange(@doors, ribbons)
 }
 
 fn Round.ask_cat(edit self) {
@@ -116,18 +149,24 @@ fn Round.ask_cat(edit self) {
 fn Round.knock(edit self) {
   @has_knocked = true
   @advice = none
-  @doors = every_door(@house)
-  @take_notes()
+  @arrange(every_door(@house), @ribbons)
 }
 
 fn Round.spend_a_minute(edit self) {
   if not @has_knocked { @minutes += 1 }
 }
 
-fn Round.take_notes(edit self) {
-  for hook in @ribbons.filter(hook => @noted(@doors, hook) is none) {
-    @notes.push(Note { doors: @doors, hook, reading: @reading(hook) })
+// Sets the doors and the ribbons, and notes each reading that's new.
+fn Round.arrange(edit self, doors: Subset, take ribbons: List<Int>) {
+  proved require ribbons.size <= @night.ribbons
+  proved require every hook in ribbons { 0 <= hook < @house.hooks.size }
+
+  for hook in ribbons {
+    if @noted(doors, hook) is not none { continue }
+    reading = ribbon.reading_at(@house, @windows, doors, hook) else panic("there's no such hook")
+    @notes.push(Note { doors, hook, reading })
   }
 
+  (@doors, @ribbons) = (doors, ribbons)
   if @advice is some(advice) and @step_toward(advice) is none { @advice = none }
 }

@@ -29,11 +29,18 @@ test "a move that names nothing in the house is ignored" {
   expect after([:swing(4), :swing(-1), :ribbon(3), :chalk(8), :chalk(99)]) == after([])
 }
 
-test "a ribbon never disagrees with its earlier note" (steps: List<(Bool, u8)>) {
-  var game = Round(:tuesday, 1)
+test "a ribbon never disagrees with its earlier note" (
+  night: Night,
+  storm: Storm,
+  steps: List<(Bool, u8)>,
+) {
+  set_time_limit(120s)
+  var game = Round(night, storm)
+  (doors, hooks) = (game.house.doors.size, game.house.hooks.size)
   for (is_door, which) in steps {
-    game.play(if is_door { :swing(which % 4) } else { :ribbon(which % 3) })
-    for hook in game.ribbons { expect game.noted(game.doors, hook) == game.reading(hook) }
+    game.play(if is_door { :swing(Int(which) % doors) } else { :ribbon(Int(which) % hooks) })
+    readings = ribbon.survey(game.house, game.windows, game.doors)
+    for hook in game.ribbons { expect game.noted(game.doors, hook) == readings[hook] }
   }
 }
 
