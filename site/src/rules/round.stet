@@ -43,6 +43,9 @@ spec fn has_note(notes: [Note], doors: Subset, hook: Int) -> Bool {
 }
 
 pub fn Round.new(night: Night, storm: Storm) -> Round {
+  claim result.night == night and result.minutes == 0 and not result.has_knocked
+  claim result.notes.is_empty() and result.ribbons.is_empty() and result.suspects == Subset {}
+
   house = night.plan()
   windows = placement.choose(house, night.open_windows, storm)
     else panic("this house has no fair place for its windows")
@@ -95,9 +98,51 @@ pub fn Round.step_toward(self, advice: Advice) -> Move? {
   }
 }
 
+// Swinging a door or hanging a ribbon takes a minute, and asking the cat takes two. All else is
+// free, and the clock stops at the knock.
+spec fn minutes_for(game: Round, move: Move) -> Int {
+  match move {
+    _ if game.has_knocked => 0
+    :swing(door) if 0 <= door < game.house.doors.size => 1
+    :ribbon(hook) if 0 <= hook < game.house.hooks.size and not game.ribbons.has(hook) => 1
+    :ask_cat if game.advice is none => 2
+    else => 0
+  }
+}
+
 // A move that names something the house hasn't got is ignored, since it may come from an old save.
 pub fn Round.play(edit self, move: Move) {
-  claim identical(@house, old @house) and @windows == old @windows
+  claim @night == old @night and identical(@house, old @house) and @windows == old @windows
+  claim @minutes == old @minutes + minutes_for(old self, move)
+
+  // Nothing can be learned for free before the knock.
+  claim if @minutes == old @minutes and not @has_knocked {
+    @notes == old @notes and @advice == old @advice
+  }
+
+  // Each move does what it says to the doors, the ribbons and the chalk, and nothing else to them.
+  claim @doors == match move {
+    :swing(door) if 0 <= door < @house.doors.size => (old @doors).toggled(door)
+    :knock if @suspects.count() > 0 => every_door(@house)
+    else => old @doors
+  }
+
+  claim @ribbons == match move {
+    :ribbon(hook) if (old @ribbons).has(hook) => (old @ribbons).filter(other => other != hook)
+    :ribbon(hook) if 0 <= hook < @house.hooks.size => {
+      (old @ribbons)[(if (old @ribbons).size == @night.ribbons { 1 } else { 0 })..] + [hook]
+    }
+    else => old @ribbons
+  }
+
+  claim @suspects == match move {
+    :chalk(bedroom) if 0 <= bedroom < @house.bedrooms.size and not @has_knocked => {
+      (old @suspects).toggled(bedroom)
+    }
+    else => old @suspects
+  }
+
+  claim @has_knocked == (old @has_knocked or (move == :knock and @suspects.count() > 0))
 
   // After the knock, the doors and ribbons are there to play with, but the result stands.
   claim if old @has_knocked {

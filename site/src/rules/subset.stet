@@ -12,7 +12,12 @@ pub fn Subset.of(members: [Int]) -> Subset {
 pub fn Subset.has(self, member: Int) -> Bool { ((@bits >> member) & 1) == 1 }
 pub fn Subset.includes(self, other: Subset) -> Bool { (@bits & other.bits) == other.bits }
 pub fn Subset.count(self) -> Int { @bits.count_ones() }
-pub fn Subset.toggled(self, member: Int) -> Subset { Subset { bits: @bits ^ (u32(1) << member) } }
+
+pub fn Subset.toggled(self, member: Int) -> Subset {
+  claim every other in 0..32 { (result.has(other) != @has(other)) == (other == member) }
+
+  Subset { bits: @bits ^ (u32(1) << member) }
+}
 
 // The members that are in just one of the two.
 pub fn Subset.differences(self, other: Subset) -> Subset { Subset { bits: @bits ^ other.bits } }

@@ -12,6 +12,9 @@ table fate_of(is_open: Bool, was_knocked: Bool) -> Fate {
 }
 
 fn fate(game: Round, bedroom: Int) -> Fate {
+  claim (result is :found | :missed) == game.windows.has(bedroom)
+  claim (result is :found | :woken) == game.suspects.has(bedroom)
+
   fate_of(game.windows.has(bedroom), game.suspects.has(bedroom))
 }
 
@@ -21,6 +24,10 @@ pub fn known_fate(game: Round, bedroom: Int) -> Fate {
 }
 
 pub fn bedrooms_that_were(game: Round, wanted: Fate) -> List<Int> {
+  claim every bedroom in 0..game.house.bedrooms.size {
+    result.has(bedroom) == (fate(game, bedroom) == wanted)
+  }
+
   List
     .filled_by(game.house.bedrooms.size, bedroom => Int(bedroom))
     .filter(bedroom => fate(game, bedroom) == wanted)
@@ -31,6 +38,9 @@ pub type Stars = Int where 0 <= it <= 3
 // The first star is for finding every window, the second for waking nobody else, and the third for
 // finishing by Matron's round. Each one needs those before it.
 pub fn stars(game: Round) -> Stars {
+  claim (result >= 1)
+    == (game.has_knocked and every bedroom in 0..32 { fate(game, bedroom) != :missed })
+
   // Knocking on every door, or rushing a wrong answer, never does as well as being right.
   claim (result >= 2) == (game.has_knocked and game.suspects == game.windows)
   claim (result == 3) == (result >= 2 and game.minutes <= game.night.minutes)
