@@ -30,6 +30,13 @@ pub fn Diary.latest(self) -> Attempt? { @entries.last()?.attempt }
 pub fn Diary.best(self, night: Night) -> Stars { @entry(night)?.best else 0 }
 
 pub fn Diary.record(edit self, attempt: Attempt, stars: Stars) {
+  // The night keeps its best stars and its latest attempt, and no other night loses anything.
+  claim @best(attempt.night) == max(stars, (old self).best(attempt.night))
+  claim @attempt(attempt.night) == attempt and @latest() == attempt
+  claim every night: Night {
+    night == attempt.night or @entry(night) == (old self).entry(night)
+  }
+
   best = max(stars, @best(attempt.night))
   @entries.retain(entry => entry.attempt.night != attempt.night)
   @entries.push(Entry { attempt, best })
