@@ -12,13 +12,14 @@ const sample_size = 24
 
 // Every choice of `count` windows that would have given these notes.
 pub fn possibilities(house: Plan, count: Int, notes: [Note]) -> List<Subset> {
-  placement.all_choices(house, count).filter(windows => {
-    notes.all(note => ribbon.survey(house, windows, note.doors)[note.hook] == note.reading)
-  })
+  placement.all_choices(house, count)
+    .filter(windows => { notes.all(note => ribbon.explains(house, windows, note)) })
 }
 
 // Returns none if no test could narrow the possibilities, which a fair puzzle never comes to.
 pub fn advise(house: Plan, possible: [Subset], doors: Subset, ribbons: [Int]) -> Advice? {
+  claim if result is some(:accuse(bedrooms)) { possible == [bedrooms] }
+
   if possible is [only] { return :accuse(only) }
   sample = possible.chunks(possible.size / sample_size + 1).map(chunk => chunk[0])
   if best_test(house, sample, doors, ribbons, near_doors) is some(advice) { return advice }
@@ -33,6 +34,8 @@ fn best_test(
   ribbons: [Int],
   most_swings: Int,
 ) -> Advice? {
+  claim result is not some(:accuse(_))
+
   var best: Advice? = none, best_worth = 0.0
   for bits in 0..ways(house.doors.size) {
     setting = Subset { bits }

@@ -27,9 +27,33 @@ pub spec fn can_be_deduced(house: Plan, windows: Subset) -> Bool {
   }
 }
 
+// Every hook gives a reading, and it's the same one whichever of these windows are open.
+pub spec fn read_alike(house: Plan, one: Subset, other: Subset, doors: Subset) -> Bool {
+  every hook in 0..house.hooks.size {
+    reading = ribbon.reading_at(house, one, doors, hook)
+    reading is not none and reading == ribbon.reading_at(house, other, doors, hook)
+  }
+}
+
+// This carries `can_be_deduced` over from the drafts to the readings that a notebook is made of.
+pub proof fn only_one_fits(house: Plan, windows: Subset, guess: Subset) {
+  require can_be_deduced(house, windows)
+  require guess.bits < ways(house.bedrooms.size) and guess.count() == windows.count()
+  require every bits in 0..ways(house.doors.size) {
+    read_alike(house, windows, guess, Subset { bits })
+  }
+
+  claim guess == windows
+
+  prove every bits in 0..ways(house.doors.size) {
+    not some_ribbon_differs(house, windows, guess, Subset { bits })
+  }
+}
+
 // Returns none if the house has no fair place for that many windows.
 pub fn choose(house: Plan, count: Int, seed: Int) -> Subset? {
   claim if result is some(windows) { windows.count() == count and can_be_deduced(house, windows) }
+  claim if result is some(windows) { windows.bits < ways(house.bedrooms.size) }
 
   var choices = all_choices(house, count), dice = random.new(seed)
   dice.shuffle(edit choices)
@@ -41,6 +65,10 @@ pub fn choose(house: Plan, count: Int, seed: Int) -> Subset? {
 }
 
 pub fn all_choices(house: Plan, count: Int) -> List<Subset> {
+  claim every windows: Subset {
+    result.has(windows) == (windows.bits < ways(house.bedrooms.size) and windows.count() == count)
+  }
+
   var choices = List<Subset>()
   for bits in 0..ways(house.bedrooms.size) {
     windows = Subset { bits }

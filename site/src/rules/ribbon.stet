@@ -89,10 +89,15 @@ pub fn survey(house: Plan, windows: Subset, doors: Subset) -> List<Reading> {
 
 // What a ribbon would show on this hook, or none if the house has no such hook.
 pub fn reading_at(house: Plan, windows: Subset, doors: Subset, hook: Int) -> Reading? {
+  claim if result is some(reading) {
+    link = house.hooks[hook]
+    reading == read(house.links[link], air.flow(house, windows, doors)[link])
+  }
+
   survey(house, windows, doors).get(hook)
 }
 
 // With these windows open, a ribbon would have shown just what the note says.
-pub spec fn explains(house: Plan, windows: Subset, note: Note) -> Bool {
+pub fn explains(house: Plan, windows: Subset, note: Note) -> Bool {
   reading_at(house, windows, note.doors, note.hook) == note.reading
 }

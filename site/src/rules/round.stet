@@ -31,12 +31,15 @@ pub type Round {
   pub readonly has_knocked: Bool = false,
 }
   claim @windows.count() == @night.open_windows and placement.can_be_deduced(@house, @windows)
+  claim @windows.bits < ways(@house.bedrooms.size)
   claim @ribbons.size <= @night.ribbons
   // Every note is true, and every ribbon that's hanging has a note for the doors as they stand.
   claim every note in @notes { ribbon.explains(@house, @windows, note) }
   claim every hook in @ribbons {
     0 <= hook < @house.hooks.size and has_note(@notes, @doors, hook)
   }
+  // The cat never accuses an innocent sleeper, or overlooks a guilty one.
+  claim if @advice is some(:accuse(bedrooms)) { bedrooms == @windows }
 
 spec fn has_note(notes: [Note], doors: Subset, hook: Int) -> Bool {
   any note in notes { note.doors == doors and note.hook == hook }
@@ -81,6 +84,12 @@ pub proof fn a_full_notebook_has_one_answer(game: Round, guess: Subset) {
   require guess.bits < ways(game.house.bedrooms.size) and guess.count() == game.night.open_windows
   require every note in game.notes { ribbon.explains(game.house, guess, note) }
   claim guess == game.windows
+
+  prove every bits in 0..ways(game.house.doors.size) {
+    placement.read_alike(game.house, game.windows, guess, Subset { bits })
+  }
+
+  placement.only_one_fits(game.house, game.windows, guess)
 }
 
 // The next move that this advice calls for, or none if it has been followed.
