@@ -7,6 +7,8 @@ import ./plan { Plan }
 import ./ribbon { Note, Reading }
 import ./subset { Subset, ways }
 
+part promises
+
 // A night and a storm together decide which windows are open.
 pub const storm_count = 9999
 pub type Storm = Int where 1 <= it <= storm_count
@@ -31,7 +33,8 @@ pub type Round {
   pub readonly has_knocked: Bool = false,
 }
   claim @windows.count() == @night.open_windows and placement.can_be_deduced(@house, @windows)
-  claim @windows.bits < ways(@house.bedrooms.size)
+  claim @windows.bits < ways(@house.bedrooms.size) and @suspects.bits < ways(@house.bedrooms.size)
+  claim @doors.bits < ways(@house.doors.size)
   claim @ribbons.size <= @night.ribbons
   // Every note is true, and every ribbon that's hanging has a note for the doors as they stand.
   claim every note in @notes { ribbon.explains(@house, @windows, note) }
@@ -65,31 +68,6 @@ pub fn Round.noted(self, doors: Subset, hook: Int) -> Reading? {
   }
 
   @notes.first_where(note => note.doors == doors and note.hook == hook)?.reading
-}
-
-// Whatever else has happened in between, the same door settings give the same readings.
-pub proof fn same_doors_read_the_same(earlier: Round, later: Round, hook: Int) {
-  require identical(earlier.house, later.house) and earlier.windows == later.windows
-  require earlier.doors == later.doors and earlier.ribbons.has(hook) and later.ribbons.has(hook)
-  claim earlier.noted(earlier.doors, hook) is not none
-  claim earlier.noted(earlier.doors, hook) == later.noted(later.doors, hook)
-}
-
-// Once every test has been noted, no other choice of as many windows fits the notebook.
-pub proof fn a_full_notebook_has_one_answer(game: Round, guess: Subset) {
-  require every bits in 0..ways(game.house.doors.size) {
-    every hook in 0..game.house.hooks.size { has_note(game.notes, Subset { bits }, hook) }
-  }
-
-  require guess.bits < ways(game.house.bedrooms.size) and guess.count() == game.night.open_windows
-  require every note in game.notes { ribbon.explains(game.house, guess, note) }
-  claim guess == game.windows
-
-  prove every bits in 0..ways(game.house.doors.size) {
-    placement.read_alike(game.house, game.windows, guess, Subset { bits })
-  }
-
-  placement.only_one_fits(game.house, game.windows, guess)
 }
 
 // The next move that this advice calls for, or none if it has been followed.
@@ -178,6 +156,8 @@ pub fn Round.play(edit self, move: Move) {
 }
 
 fn Round.swing(edit self, door: Int) {
+  require 0 <= door < @house.doors.size
+
   @spend_a_minute()
   @arrange(@doors.toggled(door), @ribbons)
 }
@@ -212,6 +192,7 @@ fn Round.spend_a_minute(edit self) {
 
 // Sets the doors and the ribbons, and notes each reading that's new.
 fn Round.arrange(edit self, doors: Subset, take ribbons: List<Int>) {
+  proved require doors.bits < ways(@house.doors.size)
   proved require ribbons.size <= @night.ribbons
   proved require every hook in ribbons { 0 <= hook < @house.hooks.size }
 

@@ -29,6 +29,12 @@ pub fn Subset.members(self) -> List<Int> {
 // How many subsets there are of this many things. Their bits run from 0 to just below that.
 pub fn ways(things: Int) -> u32 { u32(1) << things }
 
+pub proof fn same_members_are_equal(one: Subset, other: Subset, things: Int) {
+  require 0 <= things < 32 and one.bits < ways(things) and other.bits < ways(things)
+  require every member in 0..32 { member >= things or one.has(member) == other.has(member) }
+  claim one == other by bits
+}
+
 expect Subset.of([4, 1]).members() == [1, 4]
 expect Subset.of([4, 1]).toggled(4).toggled(0) == Subset.of([0, 1])
 expect Subset.of([0, 1]).differences(Subset.of([1, 5])).members() == [0, 5]
