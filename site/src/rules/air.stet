@@ -42,6 +42,18 @@ spec fn leaving(drafts: [Draft], space: Int) -> Int {
   drafts.sum(draft => if draft.from == space { draft.puffs } else { 0 })
 }
 
+// The route lists drafts that lead from `start` to the sheltered side, and are all below their
+// quotas.
+spec fn has_room(drafts: [Draft], start: Int, route: [Int]) -> Bool {
+  first = route.first() else return start == sheltered_side
+  draft = drafts.get(first) else return false
+  draft.from == start and draft.puffs < draft.quota and has_room(drafts, draft.to, route[1..])
+}
+
+spec fn is_full(drafts: [Draft], start: Int) -> Bool {
+  every route: List<Int> { not has_room(drafts, start, route) }
+}
+
 // The draft along each of the house's links, while these windows and doors are open.
 pub fn flow(house: Plan, windows: Subset, doors: Subset) -> List<Draft> {
   claim result.size == house.links.size
@@ -66,6 +78,10 @@ pub fn flow(house: Plan, windows: Subset, doors: Subset) -> List<Draft> {
     draft.puffs == 0
       or (draft.puffs > 0 and draft.from != sheltered_side and draft.to != windy_side)
   }
+
+  // Air doesn't stand still where the pressures call for it. Every way through the house has a
+  // draft that has met its quota.
+  claim leaving(result, windy_side) == most_puffs or is_full(result, windy_side)
 
   var drafts = set_quotas(house, windows, doors)
   _ = carry(edit drafts, windy_side, most_puffs)
@@ -101,6 +117,7 @@ fn widths_of(house: Plan, windows: Subset, doors: Subset) -> List<F64> {
 fn carry(edit drafts: List<Draft>, start: Int, offered: Int) -> Int {
   require offered >= 0
   claim 0 <= result <= offered
+  claim result == offered or is_full(drafts, start)
   claim only_filled(old drafts, drafts)
   claim every space: Int {
     space == sheltered_side
@@ -112,17 +129,57 @@ fn carry(edit drafts: List<Draft>, start: Int, offered: Int) -> Int {
   var carried = 0
   for index in 0..drafts.size {
     invariant only_filled(old drafts, drafts)
+    invariant carried == offered or every done in 0..index { is_spent(drafts, start, done) }
 
     if drafts[index].from != start { continue }
     room = min(offered - carried, drafts[index].quota - drafts[index].puffs)
     if room <= 0 { continue }
     next = drafts[index].to
+    spec before = drafts
     passed = carry(edit drafts, next, room)
+    spec between = drafts
     drafts[index].puffs += passed
+    proof stays_full(before, drafts)
+    proof stays_full(between, drafts)
     carried += passed
   }
 
   carried
+}
+
+// No more air can get out from `start` by way of this draft.
+spec fn is_spent(drafts: [Draft], start: Int, index: Int) -> Bool {
+  draft = drafts[index]
+  draft.from != start or draft.puffs >= draft.quota or is_full(drafts, draft.to)
+}
+
+proof fn stays_full(earlier: [Draft], later: [Draft]) {
+  require only_added(earlier, later)
+  claim every space: Int { not is_full(earlier, space) or is_full(later, space) }
+
+  prove every space: Int {
+    every route: List<Int> {
+      not has_room(later, space, route) or has_room(earlier, space, route)
+    }
+  } by {
+    had_room(earlier, later, space, route)
+  }
+}
+
+proof fn had_room(earlier: [Draft], later: [Draft], start: Int, route: [Int]) {
+  require only_added(earlier, later)
+  claim if has_room(later, start, route) { has_room(earlier, start, route) }
+
+  if route.first() is some(first) and later.get(first) is some(draft) {
+    had_room(earlier, later, draft.to, route[1..])
+  }
+}
+
+spec fn only_added(earlier: [Draft], later: [Draft]) -> Bool {
+  later.size == earlier.size and every index, was in earlier {
+    now = later[index]
+    now.from == was.from and now.to == was.to and now.quota == was.quota and now.puffs >= was.puffs
+  }
 }
 
 spec fn surplus(drafts: [Draft], space: Int) -> Int {

@@ -1,4 +1,6 @@
 import ./houses { Night }
+import ./placement
+import ./subset { ways }
 
 // Along the link is positive, and against it is negative.
 fn signed_flow(house: Plan, windows: Subset, doors: Subset) -> List<Int> {
@@ -65,5 +67,46 @@ test "each draft is within a ten-thousandth of a window of the textbook's" (
     link = house.links[index]
     expected = widths[index] * (pressures[link.from] - pressures[link.to])
     expect (F64(puffs) / 100_000.0 - expected).abs() < 0.0001
+  }
+}
+
+// Whether someone could get from the windy side to the sheltered one by what's open.
+fn has_way_through(house: Plan, windows: Subset, doors: Subset) -> Bool {
+  passable = house.links.filter(link => match link.gap {
+    :door(door) => doors.has(door)
+    :window(bedroom) => windows.has(bedroom)
+    else => true
+  })
+
+  var reached = List.filled_by(house.spaces.size, space => space == windy_side), is_growing = true
+  while is_growing {
+    is_growing = false
+    for link in passable {
+      if reached[link.from] == reached[link.to] { continue }
+      (reached[link.from], reached[link.to], is_growing) = (true, true, true)
+    }
+  }
+
+  reached[sheltered_side]
+}
+
+// This tries all 139,000 states that a night can be in. The narrowest way through a house is under
+// two bedroom doors, which lets through just under half a window's worth.
+test "air blows through a house exactly when it has a way in and a way out" {
+  set_time_limit(240s)
+  night = Night.all[each(0..7)]
+  house = night.plan()
+  for windows in placement.all_choices(house, night.open_windows) {
+    for bits in 0..ways(house.doors.size) {
+      drafts = flow(house, windows, Subset { bits })
+      blown_in = drafts.sum(draft => if draft.from == windy_side { draft.puffs } else { 0 })
+      if has_way_through(house, windows, Subset { bits }) {
+        expect blown_in >= 45_000
+      } else {
+        expect drafts.all(draft => draft.puffs == 0)
+      }
+
+      expect drafts.all(draft => 0 <= draft.quota - draft.puffs < 10)
+    }
   }
 }
