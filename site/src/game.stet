@@ -46,7 +46,7 @@ pub fn go_to(night: Night) {
 // Many storms open the same windows, so this looks for one that doesn't.
 pub fn another_storm() {
   var next = fresh_attempt(@tonight.night)
-  while next.replay().windows == @tonight.windows { next = fresh_attempt(@tonight.night) }
+  while next.replay().repeats(@tonight) { next = fresh_attempt(@tonight.night) }
   begin(next)
 }
 

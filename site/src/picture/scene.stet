@@ -53,9 +53,9 @@ pub fn Scene.advance(edit self, game: Round, last_move: Move?, seconds: F64) {
   @time += seconds
   @caretaker.attend(game.house, last_move, 520.0 * seconds)
   @cat.attend(game.house, advised_move(game), 300.0 * seconds)
-  if game.has_knocked {
+  if game.revealed() is some(windows) {
     @revealed = min(@revealed + 2.0 * seconds, 1.0)
-    @snow.advance(air.flow(game.house, game.windows, game.doors), seconds * (1.0 + @gust))
+    @snow.advance(air.flow(game.house, windows, game.doors), seconds * (1.0 + @gust))
     @gust *= (-seconds / 1.5).exp()
   }
 

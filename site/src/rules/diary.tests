@@ -3,11 +3,10 @@
 // shared.
 import crc
 import random
+import ./helpers { windows_of }
 import ./placement
 import ./ribbon
 import ./subset { Subset, ways }
-
-fn windows_of(night: Night, storm: Storm) -> Subset { Attempt { night, storm }.replay().windows }
 
 // The bedrooms that the first, second and last storms open.
 fn some_storms(night: Night) -> List<List<Int>> {

@@ -43,3 +43,39 @@ pub fn any_test_can_be_noted(take game: Round, doors: Subset, hook: Int) -> Bool
   if not game.ribbons.has(hook) { game.play(:ribbon(hook)) }
   game.noted(doors, hook) is not none
 }
+
+// Everything but the windows is the same.
+spec fn look_alike(one: Round, other: Round) -> Bool {
+  identical(Round { ..one, windows: other.windows }, other)
+}
+
+pub fn storms_begin_alike(night: Night, one: Storm, other: Storm) -> ProofOnly<Bool> {
+  claim result
+
+  (first, second) = (Round(night, one), Round(night, other))
+  proof_only(look_alike(first, second))
+}
+
+// So long as their notes agree, two storms have the same clock, the same advice and all the rest.
+// That leaves only `revealed` to tell them apart.
+pub fn only_notes_tell_storms_apart(
+  take one: Round,
+  take other: Round,
+  move: Move,
+) -> ProofOnly<Bool> {
+  proved require look_alike(one, other)
+  claim result
+
+  one.play(move)
+  other.play(move)
+  prove one.night == other.night and identical(one.house, other.house)
+  prove one.suspects == other.suspects and one.has_knocked == other.has_knocked
+  prove one.doors == other.doors and one.minutes == other.minutes
+  prove one.ribbons == other.ribbons
+  prove if move == :ask_cat { one.advice == other.advice }
+  prove if move == :knock and one.notes == other.notes { one.advice == other.advice }
+  prove if move is :swing(_) and one.notes == other.notes { one.advice == other.advice }
+  prove if move is :ribbon(_) and one.notes == other.notes { one.advice == other.advice }
+  prove if one.notes == other.notes { one.advice == other.advice }
+  proof_only(one.notes != other.notes or look_alike(one, other))
+}

@@ -21,7 +21,8 @@ pub const minutes_to_ask = 2
 pub type Round {
   pub readonly night: Night,
   pub readonly house: Plan,
-  pub readonly windows: Subset,
+  // This is private so that no view can give it away. Other files get it from `revealed`.
+  windows: Subset,
   pub readonly doors: Subset,
   // The hooks that have a ribbon, starting with the one that was hung first.
   pub readonly ribbons: List<Int> = [],
@@ -59,6 +60,19 @@ pub fn Round.new(night: Night, storm: Storm) -> Round {
 }
 
 pub fn every_door(house: Plan) -> Subset { Subset { bits: ways(house.doors.size) - 1 } }
+
+// The open windows, which are a secret until the knock.
+pub fn Round.revealed(self) -> Subset? {
+  claim result == if @has_knocked { some(@answer()) } else { none }
+
+  if @has_knocked { @windows } else { none }
+}
+
+// The same for claims, which may know the secret since they never run.
+pub spec fn Round.answer(self) -> Subset { @windows }
+
+// Whether this round has the windows that the earlier one has already revealed.
+pub fn Round.repeats(self, earlier: Round) -> Bool { earlier.revealed() == @windows }
 
 // What the notebook has for this hook and these doors. The page gets all its readings from here.
 pub fn Round.noted(self, doors: Subset, hook: Int) -> Reading? {
