@@ -4,8 +4,8 @@ import test_tabs { BrowserTab, TestColor, css, open_blank_tab, wait }
 pub const basils_night = "/?night=monday&storm=2"
 
 // Opens a puzzle at a low frame rate, since every frame of a test has to be painted.
-pub fn open_game(address: Str) -> BrowserTab {
-  tab = open_blank_tab()
+pub fn open_game(address: Str, browser: Str = "tab") -> BrowserTab {
+  tab = open_blank_tab(browser: browser)
   tab.set_frame_rate(4)
   tab.visit(address)
   wait(500ms)
