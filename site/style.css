@@ -86,12 +86,18 @@ hgroup p, aside h3 {
 .week button:hover { background: var(--panel) }
 .week button[aria-selected="true"] { background: var(--trim); color: white }
 
-@media (max-width: 52rem) {
-  main { height: auto }
-  .night { grid-template: max(24rem, 100svh - 14.5rem) auto / minmax(0, 1fr) }
+@media (max-width: 52rem), (max-height: 30rem) and (orientation: landscape) {
+  main { height: auto; min-height: 0 }
+  .night { grid-template: min(max(24rem, 100svh - 14.5rem), 100svh - 5.75rem) auto / minmax(0, 1fr) }
   main > header { padding-inline: 0.75rem }
   .night > aside { border: 0; overflow: visible; padding: 0.75rem }
   h1 { font-size: 1.25rem }
   .week { order: 1; width: 100% }
   .week button { flex: 1; width: auto }
+}
+
+/* On a phone held sideways, the picture takes the whole height, and the rest scrolls beside it. */
+@media (max-height: 30rem) and (orientation: landscape) {
+  main { --picture-width: calc(100% - clamp(15rem, 40%, 23rem)); padding-left: var(--picture-width) }
+  .night { grid-template: auto / minmax(0, 1fr) }
 }

@@ -1,5 +1,6 @@
 import test_tabs { css, wait }
-import ./helpers { choose_night, open_game, ribbon, swing }
+import ./helpers { chalk, choose_night, open_game, ribbon, swing }
+import ./rules/houses { Night }
 
 with test_tabs
 
@@ -12,7 +13,7 @@ test "the week starts at the Lodge, and any night can be chosen" {
 
 test "the largest house and its notebook fit a phone and a laptop" {
   set_time_limit(120s)
-  (width, height) = each((360, 740), (1280, 720))
+  (width, height) = each((360, 740), (740, 360), (1280, 720))
   tab = open_game("/?night=sunday&storm=2")
   tab.resize(width, height)
   wait(500ms)
@@ -27,6 +28,39 @@ test "the largest house and its notebook fit a phone and a laptop" {
 
   // A click fails if another control covers its target.
   for door in 1..=8 { swing(tab, door) }
+}
+
+// layout.tests shows that a house fits its picture, so it's the picture that has to fit here.
+test "each house is whole on the screen, however a phone is held" {
+  set_time_limit(180s)
+  tab = open_game("/")
+  screens = [(740, 360), (568, 320), (932, 430), (360, 740), (320, 450), (1280, 720)]
+  for night in Night.all {
+    choose_night(tab, night.day)
+    for (width, height) in screens {
+      tab.resize(width, height)
+      wait(250ms)
+      expect not tab.overflows_horizontally(css("html"))
+      for box in tab.bounding_boxes(css("#scene, .pin button, .vane")) {
+        expect 0.0 <= box.x and box.x + box.width <= F64(width)
+        expect 0.0 <= box.y and box.y + box.height <= F64(height)
+      }
+    }
+  }
+}
+
+test "on a phone held sideways, the house stays in view from the first ribbon to the knock" {
+  set_time_limit(120s)
+  tab = open_game("/?night=wednesday&storm=2")
+  tab.resize(740, 360)
+  wait(500ms)
+  picture = tab.bounding_box(css("#scene"))
+  ribbon(tab, "A")
+  for sleeper in ["Cleo", "Finn", "Kofi"] { chalk(tab, sleeper) }
+  tab.click("Knock on 3 doors")
+  expect tab.is_visible("A perfect round")
+  expect tab.bounding_box(css("#scene")) == picture
+  for box in tab.bounding_boxes(css("main > header, aside")) { expect not box.overlaps(picture) }
 }
 
 test "the rules open and close" {

@@ -1,2 +1,6 @@
 .stage { position: relative; overflow: hidden; background: #22335c; user-select: none }
 canvas { position: absolute; inset: 0; width: 100%; height: 100% }
+
+@media (max-height: 30rem) and (orientation: landscape) {
+  .stage { position: fixed; inset: 0 auto 0 0; width: var(--picture-width) }
+}
