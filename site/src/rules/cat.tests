@@ -1,3 +1,4 @@
+import ./helpers { distinct_storms }
 import ./houses { Night }
 import ./round { Round, Storm }
 import ./verdict
@@ -22,9 +23,12 @@ test "a draft at the Lodge's first hook but not its second leaves the first two 
   expect possibilities(game.house, 1, game.notes) == [Subset.of([0]), Subset.of([1])]
 }
 
-test "reasoning from the ribbons alone earns three stars" (night: Night, storm: Storm) {
-  set_time_limit(120s)
-  expect verdict.stars(think_like_the_cat(night, storm)) == 3
+test "reasoning from the ribbons alone earns three stars, in every puzzle" {
+  set_time_limit(240s)
+  night = Night.all[each(0..7)]
+  for storm in distinct_storms(night) {
+    expect verdict.stars(think_like_the_cat(night, storm)) == 3
+  }
 }
 
 test "advice is paid for once, and lasts until it has been followed" {

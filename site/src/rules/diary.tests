@@ -2,9 +2,7 @@
 // that the page has always given, so if one changes, so does a puzzle that someone has saved or
 // shared.
 import crc
-import random
-import ./helpers { windows_of }
-import ./placement
+import ./helpers { every_storm, windows_of }
 import ./ribbon
 import ./subset { Subset, ways }
 
@@ -21,19 +19,6 @@ test some_storms {
   :friday    => [[2, 3, 6], [2, 5, 10], [2, 3, 8]]
   :saturday  => [[0, 3, 4], [0, 2, 9], [7, 8, 9]]
   :sunday    => [[0, 2, 3, 11], [0, 4, 7, 8], [2, 3, 6, 7]]
-}
-
-// The windows for storms 1, 2 and so on. Starting every round would take minutes, so this judges
-// each placement once, and takes the first fair one in each storm's shuffle.
-fn every_storm(night: Night) -> List<Subset> {
-  house = night.plan()
-  choices = placement.all_choices(house, night.open_windows)
-  fair = Set.of(choices.filter(windows => placement.is_fair(house, windows)))
-  List.filled_by(round.storm_count, index => {
-    var shuffled = copy choices, dice = random.new(index + 1)
-    dice.shuffle(edit shuffled)
-    shuffled.first_where(windows => fair.has(windows)) else panic("no placement is fair")
-  })
 }
 
 fn checksum(lines: [Text]) -> u32 { crc.crc32(0, lines.join("\n")) }

@@ -1,4 +1,5 @@
 import ./air
+import ./helpers { distinct_storms }
 
 fn after(moves: [Move]) -> Round {
   var game = Round(:tuesday, 1)
@@ -44,16 +45,17 @@ test "a ribbon never disagrees with its earlier note" (
   }
 }
 
-test "the knock sends air through every open window, however the doors were left" (
-  night: Night,
-  storm: Storm,
-) {
-  var game = Round(night, storm)
-  for door in 0..game.house.doors.size { game.play(:swing(door)) }
-  game.play(:chalk(0))
-  game.play(:knock)
-  drafts = air.flow(game.house, game.windows, game.doors)
-  for bedroom in game.windows.members() {
-    expect ribbon.level_of(drafts[game.house.bedrooms[bedroom].opening].puffs) != :still
+test "the knock sends air through every open window, however the doors were left" {
+  set_time_limit(120s)
+  night = Night.all[each(0..7)]
+  for storm in distinct_storms(night) {
+    var game = Round(night, storm)
+    for door in 0..game.house.doors.size { game.play(:swing(door)) }
+    game.play(:chalk(0))
+    game.play(:knock)
+    drafts = air.flow(game.house, game.windows, game.doors)
+    for bedroom in game.windows.members() {
+      expect ribbon.level_of(drafts[game.house.bedrooms[bedroom].opening].puffs) != :still
+    }
   }
 }
