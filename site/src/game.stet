@@ -14,6 +14,8 @@ pub var attempt = linked_attempt() else @saved.value.latest() else fresh_attempt
 pub var tonight = @attempt.replay()
 pub live house = @tonight.house
 
+tested claim @tonight == @attempt.replay()
+
 // The picture starts afresh whenever this changes.
 pub var rounds_begun = 0
 

@@ -1,5 +1,8 @@
 import test_tabs { css }
-import ./helpers { choose_night, open_game, ribbon, swing }
+import ./helpers { choose_night, open_game, readings, ribbon, swing }
+import ./rules/helpers as rule_helpers { windows_of }
+import ./rules/houses { Night }
+import ./rules/ribbon as ribbons
 
 with test_tabs
 
@@ -18,4 +21,29 @@ test "the notebook has a row for each setting of the doors, and starts empty eac
 
   choose_night(tab, "Monday")
   expect tab.count(css(".notebook tr")) == 0
+}
+
+// School House has the most hooks, and its corridors run both ways.
+test "each tag and each entry in the notebook says what the air does at its own hook" {
+  set_time_limit(120s)
+  tab = open_game("/?night=sunday&storm=6")
+  (house, windows) = (Night.sunday.plan(), windows_of(:sunday, 6))
+  var doors = round.every_door(house), headings = Set<Text>()
+  for door in [1, 2] {
+    swing(tab, door)
+    doors = doors.toggled(door - 1)
+    for hook, reading in ribbons.survey(house, windows, doors) {
+      letter = "ABCDEF"[hook..hook + 1]
+      ribbon(tab, letter)
+      expect readings(tab).has("{letter}: {words.reading(reading)}")
+      entry = "tr:has(.current) > :nth-child({hook + 2}) .level"
+      expect tab.name_of(css(entry)) == words.reading(reading)
+      expect tab.texts(css(entry)) == ["{Int(reading.level)}"]
+      heading = reading.heading else continue
+      expect tab.count(css("{entry} .to-{heading.name}")) == 1
+      headings.add(heading.name)
+    }
+  }
+
+  expect headings.size == 4
 }
