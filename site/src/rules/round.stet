@@ -52,6 +52,7 @@ spec fn has_note(notes: [Note], doors: Subset, hook: Int) -> Bool {
 pub fn Round.new(night: Night, storm: Storm) -> Round {
   claim result.night == night and result.minutes == 0 and not result.has_knocked
   claim result.notes.is_empty() and result.ribbons.is_empty() and result.suspects == Subset {}
+  claim result.doors == every_door(result.house)
 
   house = night.plan()
   windows = placement.choose(house, night.open_windows, storm)
@@ -59,7 +60,11 @@ pub fn Round.new(night: Night, storm: Storm) -> Round {
   Round { night, house, windows, doors: every_door(house) }
 }
 
-pub fn every_door(house: Plan) -> Subset { Subset { bits: ways(house.doors.size) - 1 } }
+pub fn every_door(house: Plan) -> Subset {
+  claim every door in 0..32 { result.has(door) == (door < house.doors.size) }
+
+  Subset { bits: ways(house.doors.size) - 1 }
+}
 
 // The open windows, which are a secret until the knock.
 pub fn Round.revealed(self) -> Subset? {
