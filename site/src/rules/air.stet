@@ -128,6 +128,7 @@ fn carry(edit drafts: List<Draft>, start: Int, offered: Int) -> Int {
   if start == sheltered_side { return offered }
   var carried = 0
   for index in 0..drafts.size {
+    // Air is only ever added, so a way out that's full stays full.
     invariant only_filled(old drafts, drafts)
     invariant carried == offered or every done in 0..index { is_spent(drafts, start, done) }
 

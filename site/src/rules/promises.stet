@@ -20,10 +20,6 @@ pub proof fn a_full_notebook_has_one_answer(game: Round, guess: Subset) {
   require every note in game.notes { ribbon.explains(game.house, guess, note) }
   claim guess == game.windows
 
-  prove every bits in 0..ways(game.house.doors.size) {
-    placement.read_alike(game.house, game.windows, guess, Subset { bits })
-  }
-
   placement.only_one_fits(game.house, game.windows, guess)
 }
 
@@ -34,6 +30,8 @@ pub fn any_test_can_be_noted(take game: Round, doors: Subset, hook: Int) -> Bool
 
   for door in 0..game.house.doors.size {
     invariant identical(game.house, (old game).house)
+
+    // A swing moves no other door, so those that have been set stay set.
     invariant every done in 0..door { game.doors.has(done) == doors.has(done) }
 
     if game.doors.has(door) != doors.has(door) { game.play(:swing(door)) }
@@ -68,6 +66,8 @@ pub fn only_notes_tell_storms_apart(
 
   one.play(move)
   other.play(move)
+
+  // The fields are compared one at a time, and the advice a move at a time.
   prove one.night == other.night and identical(one.house, other.house)
   prove one.suspects == other.suspects and one.has_knocked == other.has_knocked
   prove one.doors == other.doors and one.minutes == other.minutes
