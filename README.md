@@ -19,35 +19,46 @@ It's written in Stet, whose pages are experimental. It has only been tried in Ch
 
 ## The rules that it keeps
 
-These are proved, for calls that return:
+These are proved, for calls that return. The proofs stop at site/src/rules, so none of them says what the page draws.
 
-- **Air balances.** Exactly as much enters each bedroom, porch and stretch of corridor as leaves it. None passes a shut corridor door or a shut window, comes in on the sheltered side or goes out on the windy side. That any air moves at all, and how much, is only tested.
-- **Ribbons have five fixed levels.** More air never gives a lower level, and a reading has a direction just when it isn't still. Where the levels begin, and that the direction is the right one, are only tested.
-- **The same door settings always give the same readings,** and no move changes the house or its windows. Copying those readings to the notebook and the screen is only tested.
-- **The open windows can always be worked out.** For every other choice of as many windows, and so for a swap with any neighbor, some setting of the doors makes a ribbon on some hook read differently. That each house has such a placement to offer is only tested.
-- **Only the right answer earns two stars,** and it earns three just when it's in time. After the knock, the chalk and the clock can't change. No more ribbons hang than the night allows.
+- **Air balances.** Exactly as much enters each bedroom, porch and stretch of corridor as leaves it. None passes a shut corridor door or a shut window, comes in on the sheltered side or goes out on the windy side.
+- **Air doesn't stand still where the pressures call for it.** Every way through the house has a gap that carries all that its pressures ask, unless a thousand windows' worth is already blowing. The pressures themselves are only tested, so it's a test that shows that any air moves.
+- **A ribbon shows its own draft.** Its five levels begin at 0, 0.02, 0.4, 1.3 and 2.2 windows' worth. Unless it's still, it points the way that the air crosses the floor plan.
+- **The notebook is true.** Each note is the reading for its hook and its doors, and every hanging ribbon has a note for the doors as they stand. Nothing else is noted, and nothing is rubbed out. So the same door settings always give the same readings. No move changes the house or its windows.
+- **The open windows can always be worked out from the notebook.** The player can get any hook noted under any setting of the doors, and no other choice of as many windows fits all those notes. That each house has such a placement to offer, and that it can be found in time, are only tested.
+- **Only the notes tell two storms apart.** Two storms on one night begin alike, apart from their windows. Under the same moves they keep the same clock, advice and all the rest, for as long as their notes agree. The windows are private to round.stet, which reveals them only after the knock.
+- **The cat never accuses the wrong sleepers.** That she always has some advice is only tested.
+- **Each move does and costs what it says.** Swinging a door or hanging a ribbon takes one minute, asking the cat takes two, and all else is free. Before the knock, no note or advice comes free. After it, the chalk and the clock can't change. No more ribbons hang than the night allows.
+- **Stars are earned just as described above,** and there are none before the knock. So only the right answer earns two, and it earns three just when it's in time.
+- **The diary keeps each night's best stars and latest attempt,** and recording one night changes no other. Getting it to and from the browser's storage is only tested.
 
 These are only tested:
 
-- Each draft is within a ten-thousandth of a window's worth of a second solver's answer. Both take the flow through a gap to be proportional to the difference in pressure, which is simpler than real air.
+- In every state that a night can be in, air blows just when it has a way in and a way out. In a sample of states, each draft is within a ten-thousandth of a window's worth of a second solver's answer. Both take the flow through a gap to be proportional to the difference in pressure, which is simpler than real air.
+- In all 601 puzzles, the cat finds the answer before Matron's round, if her advice costs no time. After the knock, air passes through every open window.
+- Each storm opens the windows that it always has. A checksum covers all 9,999 on each night, by a quicker copy of the last step of the choice, which is compared with 51 real rounds a night. One storm a night is also tried in the browser.
 - A placement doesn't rest on two nearly equal drafts that fall on either side of a level's edge.
 - On every night, any sleeper may be a culprit.
-- The cat, who sees only the notebook, finds the answer before Matron's round.
-- Nothing shows which windows are open until the knock. After it, air passes through all of them, and flakes keep out of the other bedrooms.
-- Reading the floor plans, saving, links, and all that the page draws and says.
+- Nothing on the page shows which windows are open until the knock. At the Lodge and at School House, two storms with the same notes are compared by their text, their elements' classes, styles and labels, and every pixel of a small picture of the house.
+- Flakes keep out of bedrooms whose windows are shut.
+- The round on the screen is the one that its saved moves give.
+- Each house is whole on six screens, from 568 by 320 to 1280 by 720.
+- Reading the floor plans, saving, links, and all else that the page draws and says.
+
+These are checked at run time: a round won't start in a house with no fair placement, and a floor plan won't load if a link doesn't lie between two spaces.
 
 ## The code
 
 | In site/src | |
 |-|-|
-| rules/ | The game, with no vars or views. Start at houses.stet for the floor plans, air.stet for the drafts and round.stet for the moves |
+| rules/ | The game, with no vars or views. Start at houses.stet for the floor plans, air.stet for the drafts and round.stet for the moves. promises.stet has the proofs that span several moves |
 | picture/ | The canvas. scene.stet draws each frame |
 | game.stet | The page's state, and saving it |
 | The rest | The views. controls.stet lays real buttons over the canvas, for keyboards and screen readers |
 
-Saves and links hold a storm's number, and not its windows. So changing a floor plan or the way that windows are chosen changes which puzzle they name.
+Saves and links hold a storm's number, and not its windows. So changing a floor plan or the way that windows are chosen changes which puzzle they name, and rules/diary.tests then fails.
 
 The page uses Stet's look, data_table, tabs, dialog, toasts, tooltips and icons. It leaves out these parts:
 
-- **zoomable,** since each house fits the screen whole, and is turned on its side on a phone.
+- **zoomable,** since each house fits the screen whole, and is turned on its side on an upright phone. On one that's held sideways it takes the whole height, and the rest scrolls beside it.
 - **shortcuts,** since every move is a button that Tab and Enter reach, and a stray key would cost a minute.
