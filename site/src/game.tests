@@ -39,6 +39,16 @@ test "two tabs on different nights keep each other's moves" {
   expect tally(second)[2] == "12:02" and tally(first)[2] == "12:01"
 }
 
+test "a move in a tab that was left open adds to the other tab's moves" {
+  (first, second) = (open_game(basils_night), open_game(basils_night))
+  ribbon(first, "A")
+  swing(first, 1)
+  chalk(second, "Ada")
+  first.reload()
+  expect tally(first) == ["1", "0", "12:02"] and readings(first) == ["A: Still"]
+  expect first.is_visible("Chalked: Ada. You only knock once.")
+}
+
 test "a broken link and a damaged diary both lead to a fresh Monday" {
   tab = open_game("/?night=friday&storm=0")
   expect tab.texts(css("h2")) == ["The Lodge"]
