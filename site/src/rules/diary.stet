@@ -37,6 +37,13 @@ pub fn Diary.record(edit self, attempt: Attempt, stars: Stars) {
     night == attempt.night or @entry(night) == (old self).entry(night)
   }
 
+  // No move that has been saved is lost, whatever a tab hands in.
+  claim if (old self).attempt(attempt.night) is some(was) {
+    @attempt(attempt.night) is some(now)
+      and now.storm == was.storm
+      and now.moves.starts_with(was.moves)
+  }
+
   best = max(stars, @best(attempt.night))
   @entries.retain(entry => entry.attempt.night != attempt.night)
   @entries.push(Entry { attempt, best })
