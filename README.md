@@ -8,7 +8,7 @@ A puzzle about drafts. It's midnight at a boarding school, and some of the locke
 
 There are seven nights, each in another house. You earn a star for finding every window, a second if you woke nobody else, and a third if you also knocked by Matron's round. Swinging a door or hanging a ribbon takes a minute, and asking the cat for a hint takes two. Thinking is free.
 
-The browser keeps each night's moves and best stars. If two tabs play the same night, it keeps the attempt that moved last. The link button copies the address of the very puzzle that you're on, and following such a link replaces any other attempt at that night.
+The browser keeps each night's moves and best stars. Two tabs on the same night show the same attempt, and either can go on with it. The link button copies the address of the very puzzle that you're on, and following such a link replaces any other attempt at that night.
 
     stet run --watch    # serves the page
     stet test           # runs the tests, which need Chromium
@@ -30,7 +30,7 @@ These are proved, for calls that return. The proofs stop at site/src/rules, so n
 - **The cat never accuses the wrong sleepers.** That she always has some advice is only tested.
 - **Each move does and costs what it says.** Swinging a door or hanging a ribbon takes one minute, asking the cat takes two, and all else is free. Before the knock, no note or advice comes free. After it, the chalk and the clock can't change. No more ribbons hang than the night allows.
 - **Stars are earned just as described above,** and there are none before the knock. So only the right answer earns two, and it earns three just when it's in time.
-- **The diary keeps each night's best stars and latest attempt,** and recording one night changes no other. Getting it to and from the browser's storage is only tested.
+- **The diary keeps each night's best stars and latest attempt,** and recording one night changes no other. Recording never loses a saved move, and a night is only started over by a tab that has all of its saved moves. Getting the diary to and from the browser's storage is only tested.
 
 These are only tested:
 

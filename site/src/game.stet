@@ -6,9 +6,9 @@ import ./rules/houses { Night }
 import ./rules/round { Move, Storm }
 import ./rules/verdict { Stars }
 
-live saved = storage.slot("diary", Diary {})
+live saved = storage.slot("diary", Diary(), on.outside_change: catch_up())
 
-pub var attempt = linked_attempt() else @saved.value.latest() else fresh_attempt(:monday)
+pub var attempt = first_attempt()
 
 // This is always what replaying the attempt would give. It's kept because that's slow.
 pub var tonight = @attempt.replay()
@@ -25,11 +25,15 @@ fn fresh_attempt(night: Night) -> Attempt {
   Attempt { night, storm: 1 + Random.below(round.storm_count) }
 }
 
+fn first_attempt() -> Attempt {
+  linked = linked_attempt() else return @saved.value.latest() else fresh_attempt(:monday)
+  @saved.value.attempt(linked.night) else linked
+}
+
 // An address such as ?night=friday&storm=12 names one puzzle.
 fn linked_attempt() -> Attempt? {
   night = try Night.from_name(try router.query("night"))
   storm = try Storm.of(try (try router.query("storm")).to_int())
-  if @saved.value.attempt(night) is some(begun) and begun.storm == storm { return begun }
   Attempt { night, storm }
 }
 
@@ -37,26 +41,37 @@ fn linked_attempt() -> Attempt? {
 task use_up_link {
   if router.query("night") is none { return }
   save()
+  if linked_attempt() is some(linked) and linked.storm != @attempt.storm {
+    start_over(linked.storm)
+  }
+
   router.replace("/")
 }
 
 // Picks a night up where it was left.
 pub fn go_to(night: Night) {
-  if night != @tonight.night { begin(@saved.value.attempt(night) else fresh_attempt(night)) }
+  if night == @tonight.night { return }
+  show(@saved.value.attempt(night) else fresh_attempt(night))
+  save()
 }
 
 // Many storms open the same windows, so this looks for one that doesn't.
 pub fn another_storm() {
   var next = fresh_attempt(@tonight.night)
   while next.replay().repeats(@tonight) { next = fresh_attempt(@tonight.night) }
-  begin(next)
+  start_over(next.storm)
 }
 
-fn begin(chosen: Attempt) {
+fn start_over(storm: Storm) {
+  given_up = @attempt
+  @saved.change(kept => kept.start_over(given_up, storm))
+  catch_up()
+}
+
+fn show(chosen: Attempt) {
   @attempt = chosen
   @tonight = chosen.replay()
   @rounds_begun += 1
-  save()
 }
 
 pub fn play(move: Move) {
@@ -68,4 +83,17 @@ pub fn play(move: Move) {
 fn save() {
   (so_far, stars) = (@attempt, verdict.stars(@tonight))
   @saved.change(kept => kept.record(so_far, stars))
+  catch_up()
+}
+
+// Brings the screen into line with the diary, which another tab may have written in.
+fn catch_up() {
+  newest = @saved.value.attempt(@attempt.night) else return
+  if not newest.continues(@attempt) {
+    show(newest)
+    return
+  }
+
+  for move in newest.moves[@attempt.moves.size..] { @tonight.play(move) }
+  @attempt = newest
 }

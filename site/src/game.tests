@@ -49,6 +49,32 @@ test "a move in a tab that was left open adds to the other tab's moves" {
   expect first.is_visible("Chalked: Ada. You only knock once.")
 }
 
+// A tab that the browser has frozen isn't told what other tabs save.
+test "a tab that missed another's moves catches up, in place of saving over them" {
+  set_time_limit(120s)
+  (storm, target) = (each(2, 3), each("Door 3 open", "Another storm"))
+  tab = open_game(basils_night)
+  chalk(tab, "Basil")
+  tab.click("Knock on 1 door")
+  played = `{"night":"monday","storm":` + "{storm}" + `,"moves":[{"swing":0},{"swing":1}]}`
+  tab.store(:local, "diary", `{"entries":[{"attempt":` + played + `,"best":3}]}`, is_heard: false)
+  tab.click(target)
+  expect tally(tab)[2] == "12:02"
+  tab.reload()
+  expect tally(tab)[2] == "12:02"
+}
+
+test "the week can still be played when nothing can be saved" {
+  tab = open_game(basils_night)
+  tab.set_storage_full(true)
+  chalk(tab, "Basil")
+  tab.click("Knock on 1 door")
+  tab.click("Another storm")
+  for door in [1, 2] { swing(tab, door) }
+  for day in ["Tuesday", "Monday"] { choose_night(tab, day) }
+  expect tally(tab)[2] == "12:02" and tab.name_of(css("[title=Monday] + .stars")) == "3 of 3 stars"
+}
+
 test "a broken link and a damaged diary both lead to a fresh Monday" {
   tab = open_game("/?night=friday&storm=0")
   expect tab.texts(css("h2")) == ["The Lodge"]

@@ -15,11 +15,18 @@ pub fn Attempt.replay(self) -> Round {
   game
 }
 
+// Whether this is the same puzzle as the earlier attempt, and begins with all of its moves.
+pub fn Attempt.continues(self, earlier: Attempt) -> Bool {
+  @night == earlier.night and @storm == earlier.storm and @moves.starts_with(earlier.moves)
+}
+
 pub data Entry { attempt: Attempt, best: Stars }
 
 // The night that was played most recently comes last.
-pub data Diary { entries: List<Entry> = [] }
+pub type Diary { entries: List<Entry> = [] }
 pub Diary is Json
+
+pub fn Diary.new() -> Diary { Diary {} }
 
 fn Diary.entry(self, night: Night) -> Entry? {
   @entries.last_where(entry => entry.attempt.night == night)
@@ -29,10 +36,23 @@ pub fn Diary.attempt(self, night: Night) -> Attempt? { @entry(night)?.attempt }
 pub fn Diary.latest(self) -> Attempt? { @entries.last()?.attempt }
 pub fn Diary.best(self, night: Night) -> Stars { @entry(night)?.best else 0 }
 
+// Whether the diary has nothing for this attempt's night that the attempt lacks. A tab that has
+// fallen behind another fails this, and can't change the diary until it has caught up.
+fn Diary.is_within(self, attempt: Attempt) -> Bool {
+  kept = @attempt(attempt.night) else return true
+  attempt.continues(kept)
+}
+
 pub fn Diary.record(edit self, attempt: Attempt, stars: Stars) {
   // The night keeps its best stars and its latest attempt, and no other night loses anything.
-  claim @best(attempt.night) == max(stars, (old self).best(attempt.night))
-  claim @attempt(attempt.night) == attempt and @latest() == attempt
+  claim if (old self).is_within(attempt) {
+    @best(attempt.night) == max(stars, (old self).best(attempt.night))
+      and @attempt(attempt.night) == attempt
+      and @latest() == attempt
+  } else {
+    identical(self, old self)
+  }
+
   claim every night: Night {
     night == attempt.night or @entry(night) == (old self).entry(night)
   }
@@ -44,6 +64,31 @@ pub fn Diary.record(edit self, attempt: Attempt, stars: Stars) {
       and now.moves.starts_with(was.moves)
   }
 
+  // Nor is a move refused, if it follows on from those that are saved.
+  claim @attempt(attempt.night) == attempt
+    or ((old self).attempt(attempt.night) is some(was)
+      and (was.storm != attempt.storm or not attempt.moves.starts_with(was.moves)))
+
+  if @is_within(attempt) { @put(attempt, stars) }
+}
+
+// Swaps a night's attempt for an unplayed storm. This is the only way for moves to leave the diary.
+pub fn Diary.start_over(edit self, given_up: Attempt, storm: Storm) {
+  claim if (old self).is_within(given_up) {
+    @attempt(given_up.night) == Attempt { night: given_up.night, storm }
+  } else {
+    identical(self, old self)
+  }
+
+  claim every night: Night {
+    @best(night) == (old self).best(night)
+      and (night == given_up.night or @entry(night) == (old self).entry(night))
+  }
+
+  if @is_within(given_up) { @put(Attempt { night: given_up.night, storm }, 0) }
+}
+
+fn Diary.put(edit self, attempt: Attempt, stars: Stars) {
   best = max(stars, @best(attempt.night))
   @entries.retain(entry => entry.attempt.night != attempt.night)
   @entries.push(Entry { attempt, best })
