@@ -84,6 +84,16 @@ test "a broken link and a damaged diary both lead to a fresh Monday" {
   expect tally(tab) == ["1", "1", "12:00"]
 }
 
+test "opening a friend's link doesn't cost a half-played night" {
+  tab = open_game(basils_night)
+  ribbon(tab, "A")
+  choose_night(tab, "Tuesday")
+  tab.visit("/?night=monday&storm=3")
+  tab.press("escape")
+  tab.reload()
+  expect tally(tab) == ["1", "0", "12:01"] and readings(tab) == ["A: Steady, blowing west"]
+}
+
 test "a copied link gives a friend the same puzzle, unplayed" {
   tab = open_game(basils_night)
   swing(tab, 1)
