@@ -1,6 +1,7 @@
 // Snow in the Dormitory: find the open windows by the drafts that they make.
 import browser
 import icons { Icon }
+import widgets/dialog
 import widgets/tabs
 import widgets/toasts
 import widgets/tooltips
@@ -8,8 +9,14 @@ import ./game
 import ./help { Help }
 import ./outcome { StarRow }
 import ./panel { Panel }
+import ./rules/diary { Diary }
 import ./rules/houses { Night }
 import ./stage { Stage }
+
+// A night that has been begun, and hasn't come to its knock, is only given up if the player agrees.
+claim before Diary.start_over(_, given_up, _) {
+  given_up.moves.is_empty() or given_up.moves.has(:knock) or dialog.confirm returned true
+}
 
 view Page() {
   <main class="dark">
