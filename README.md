@@ -8,7 +8,7 @@ A puzzle about drafts. It's midnight at a boarding school, and some of the locke
 
 There are seven nights, each in another house. You earn a star for finding every window, a second if you woke nobody else, and a third if you also knocked by Matron's round. Swinging a door or hanging a ribbon takes a minute, and asking the cat for a hint takes two. Thinking is free.
 
-The browser keeps each night's moves and best stars. Two tabs on the same night show the same attempt, and either can go on with it. The link button copies the address of the very puzzle that you're on, and following such a link replaces any other attempt at that night.
+The browser keeps each night's moves and best stars. Two tabs on the same night show the same attempt, and either can go on with it. The link button copies the address of the very puzzle that you're on. Following such a link replaces any other attempt at that night, and asks first if that's half played.
 
     stet run --watch    # serves the page
     stet test           # runs the tests, which need Chromium
@@ -19,7 +19,7 @@ It's written in Stet, whose pages are experimental. It has only been tried in Ch
 
 ## The rules that it keeps
 
-These are proved, for calls that return. The proofs stop at site/src/rules, so none of them says what the page draws.
+These are proved, for calls that return. All but the last stop at site/src/rules, and none of them says what the page draws.
 
 - **Air balances.** Exactly as much enters each bedroom, porch and stretch of corridor as leaves it. None passes a shut corridor door or a shut window, comes in on the sheltered side or goes out on the windy side.
 - **Air doesn't stand still where the pressures call for it.** Every way through the house has a gap that carries all that its pressures ask, unless a thousand windows' worth is already blowing. The pressures themselves are only tested, so it's a test that shows that any air moves.
@@ -31,6 +31,7 @@ These are proved, for calls that return. The proofs stop at site/src/rules, so n
 - **Each move does and costs what it says.** Swinging a door or hanging a ribbon takes one minute, asking the cat takes two, and all else is free. Before the knock, no note or advice comes free. After it, the chalk and the clock can't change. No more ribbons hang than the night allows.
 - **Stars are earned just as described above,** and there are none before the knock. So only the right answer earns two, and it earns three just when it's in time.
 - **The diary keeps each night's best stars and latest attempt,** and recording one night changes no other. Recording never loses a saved move, and a night is only started over by a tab that has all of its saved moves. Getting the diary to and from the browser's storage is only tested.
+- **The page starts a half-played night over only if the player has said yes** to a question. What that question says is only tested.
 
 These are only tested:
 

@@ -41,7 +41,7 @@ main > header {
   border-bottom: 1px solid var(--trim);
 }
 
-h1, h2, aside h3 { margin: 0 }
+h1, aside :is(h2, h3) { margin: 0 }
 h1, h2 { font-family: var(--font-heading) }
 h1 { font-size: 1.5rem; font-style: italic; font-weight: 500; color: var(--frost) }
 
@@ -63,6 +63,8 @@ hgroup p, aside h3 {
   text-transform: uppercase;
   color: var(--lamp);
 }
+
+main dialog { border: 1px solid var(--trim); background: var(--panel) }
 
 .tools { display: flex }
 .week { display: flex; gap: 0.25rem; margin-left: auto; border: 0; box-shadow: none }

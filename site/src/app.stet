@@ -31,6 +31,7 @@ view Page() {
     </tabs.Panel>
     <tooltips.Tooltips delay={900ms}/>
     <toasts.ToastList/>
+    <dialog.ConfirmDialog/>
   </main>
 }
 

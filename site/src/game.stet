@@ -1,6 +1,7 @@
 // The page's state: which night it is, and what the player has done so far.
 import router
 import storage
+import widgets/dialog
 import ./rules/diary { Attempt, Diary }
 import ./rules/houses { Night }
 import ./rules/round { Move, Storm }
@@ -40,12 +41,10 @@ fn linked_attempt() -> Attempt? {
 // A link is used once, or else a reload would go back to it from a later night.
 task use_up_link {
   if router.query("night") is none { return }
+  named = linked_attempt()
   save()
-  if linked_attempt() is some(linked) and linked.storm != @attempt.storm {
-    start_over(linked.storm)
-  }
-
   router.replace("/")
+  if named is some(linked) and linked.storm != @attempt.storm { start_over(linked.storm) }
 }
 
 // Picks a night up where it was left.
@@ -62,10 +61,23 @@ pub fn another_storm() {
   start_over(next.storm)
 }
 
-fn start_over(storm: Storm) {
+action start_over(storm: Storm) {
+  skip if running
+
   given_up = @attempt
+  if given_up.is_half_played() and not await agrees_to_give_up(given_up.night) { return }
   @saved.change(kept => kept.start_over(given_up, storm))
   catch_up()
+}
+
+fn agrees_to_give_up(night: Night) -> Bool {
+  await dialog.confirm(
+    "Give up your {night.day} night?",
+    detail: "You’re partway through another storm in this house. Its notebook and chalk would be lost.",
+    accept: "Start the new storm",
+    decline: "Keep my night",
+    is_destructive: true,
+  )
 }
 
 fn show(chosen: Attempt) {

@@ -94,6 +94,28 @@ test "opening a friend's link doesn't cost a half-played night" {
   expect tally(tab) == ["1", "0", "12:01"] and readings(tab) == ["A: Steady, blowing west"]
 }
 
+test "a link asks only if it would cost a half-played night, and opens its storm on a yes" {
+  set_time_limit(120s)
+  question = "Give up your Monday night?"
+  tab = open_game(basils_night)
+  swing(tab, 1)
+  tab.visit(basils_night)
+  expect not tab.is_visible(question) and tally(tab)[2] == "12:01"
+
+  // Storm 3 opens Dev's window.
+  tab.visit("/?night=monday&storm=3")
+  expect tab.is_visible(question)
+  tab.click("Start the new storm")
+  chalk(tab, "Dev")
+  tab.click("Knock on 1 door")
+  expect tab.is_visible("A perfect round") and tally(tab)[2] == "12:00"
+
+  tab.visit(basils_night)
+  chalk(tab, "Basil")
+  tab.click("Knock on 1 door")
+  expect tab.is_visible("A perfect round")
+}
+
 test "a copied link gives a friend the same puzzle, unplayed" {
   tab = open_game(basils_night)
   swing(tab, 1)

@@ -1,5 +1,5 @@
-.help { border: 1px solid var(--trim); background: var(--panel); line-height: 1.5 }
-h2 { margin-bottom: 0.75rem; outline: none; font-size: 1.5rem; font-weight: 500 }
+.help { line-height: 1.5 }
+h2 { margin: 0 0 0.75rem; outline: none; font-size: 1.5rem; font-weight: 500 }
 p, ol { margin-block: 0 0.75rem }
 li + li { margin-top: 0.4rem }
 b { color: var(--lamp) }

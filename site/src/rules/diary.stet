@@ -20,6 +20,8 @@ pub fn Attempt.continues(self, earlier: Attempt) -> Bool {
   @night == earlier.night and @storm == earlier.storm and @moves.starts_with(earlier.moves)
 }
 
+pub fn Attempt.is_half_played(self) -> Bool { not @moves.is_empty() and not @moves.has(:knock) }
+
 pub data Entry { attempt: Attempt, best: Stars }
 
 // The night that was played most recently comes last.
