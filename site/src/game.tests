@@ -1,4 +1,4 @@
-import test_tabs { css }
+import test_tabs { BrowserTab, css }
 import ./helpers { basils_night, chalk, choose_night, open_game, readings, ribbon, swing, tally }
 
 with test_tabs
@@ -125,6 +125,18 @@ test "a copied link gives a friend the same puzzle, unplayed" {
   tab.visit(basils_night)
   ribbon(tab, "A")
   expect readings(tab) == ["A: Steady, blowing west"]
+}
+
+fn copied_link(tab: BrowserTab) -> Text {
+  tab.click("Copy a link to this puzzle")
+  tab.copied() else panic("nothing was copied")
+}
+
+test "a link that's copied before the first move still names the sender's puzzle after a reload" {
+  tab = open_game("/")
+  sent = copied_link(tab)
+  tab.reload()
+  expect copied_link(tab) == sent
 }
 
 // The rules' own tests run as native code, and this runs the JavaScript that players get.
