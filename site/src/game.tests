@@ -1,5 +1,6 @@
 import test_tabs { BrowserTab, css }
 import ./helpers { basils_night, chalk, choose_night, open_game, readings, ribbon, swing, tally }
+import ./rules/houses { Night }
 
 with test_tabs
 
@@ -134,6 +135,41 @@ fn copied_link(tab: BrowserTab) -> Text {
 
 test "a link that's copied before the first move still names the sender's puzzle after a reload" {
   tab = open_game("/")
+  sent = copied_link(tab)
+  tab.reload()
+  expect copied_link(tab) == sent
+}
+
+type Detour =
+  | pick(Night)
+  | swing_a_door
+  | storm_again
+  | follow_broken_link
+  | damage_the_diary
+  | clear_the_diary
+
+type Detours = List<Detour> where it.size <= 3
+
+test "however the player came to a puzzle, the one that they share is the one they come back to" (
+  detours: Detours,
+) {
+  set_time_limit(180s)
+  tab = open_game("/")
+  for detour in detours {
+    match detour {
+      :pick(night) => choose_night(tab, night.day)
+      :swing_a_door => swing(tab, 1)
+      :storm_again => {
+        chalk(tab, "Ada")
+        tab.click("Knock on 1 door")
+        tab.click("Another storm")
+      }
+      :follow_broken_link => tab.visit("/?night=friday")
+      :damage_the_diary => tab.store(:local, "diary", "[nonsense")
+      :clear_the_diary => tab.store(:local, "diary", none)
+    }
+  }
+
   sent = copied_link(tab)
   tab.reload()
   expect copied_link(tab) == sent
