@@ -76,7 +76,7 @@ view Tools() {
 }
 
 fn copy_link() {
-  link = "{window.location.origin}/?night={game.attempt.night.name}&storm={game.attempt.storm}"
+  link = window.location.origin + game.share()
   if await Clipboard.write(link) {
     toasts.show("Link copied. The same windows will be open for whoever follows it.")
   } else {

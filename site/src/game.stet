@@ -38,6 +38,12 @@ fn linked_attempt() -> Attempt? {
   Attempt { night, storm }
 }
 
+// Gives tonight's address. It saves the puzzle too, since an unplayed one may not be in the diary.
+pub fn share() -> Text {
+  save()
+  "/?night={@attempt.night.name}&storm={@attempt.storm}"
+}
+
 // A link is used once, or else a reload would go back to it from a later night.
 task use_up_link {
   if router.query("night") is none { return }

@@ -145,7 +145,7 @@ type Detour =
   | swing_a_door
   | storm_again
   | follow_broken_link
-  | damage_the_diary
+  | find_the_diary_damaged
   | clear_the_diary
 
 type Detours = List<Detour> where it.size <= 3
@@ -165,7 +165,10 @@ test "however the player came to a puzzle, the one that they share is the one th
         tab.click("Another storm")
       }
       :follow_broken_link => tab.visit("/?night=friday")
-      :damage_the_diary => tab.store(:local, "diary", "[nonsense")
+      :find_the_diary_damaged => {
+        tab.store(:local, "diary", "[nonsense")
+        tab.reload()
+      }
       :clear_the_diary => tab.store(:local, "diary", none)
     }
   }
