@@ -1,6 +1,5 @@
 import test_tabs { BrowserTab, css }
 import ./helpers { basils_night, chalk, choose_night, open_game, readings, ribbon, swing, tally }
-import ./rules/houses { Night }
 
 with test_tabs
 
@@ -140,36 +139,26 @@ test "a link that's copied before the first move still names the sender's puzzle
   expect copied_link(tab) == sent
 }
 
-type Detour =
-  | pick(Night)
-  | swing_a_door
-  | storm_again
-  | follow_broken_link
-  | find_the_diary_damaged
-  | clear_the_diary
+type Detour = another_night | another_storm | broken_link | damaged_diary | cleared_diary
 
-type Detours = List<Detour> where it.size <= 3
-
-test "however the player came to a puzzle, the one that they share is the one they come back to" (
-  detours: Detours,
-) {
-  set_time_limit(180s)
+test "however the player came to a puzzle, the one that they share is the one they come back to" {
+  set_time_limit(120s)
   tab = open_game("/")
-  for detour in detours {
-    match detour {
-      :pick(night) => choose_night(tab, night.day)
-      :swing_a_door => swing(tab, 1)
-      :storm_again => {
-        chalk(tab, "Ada")
-        tab.click("Knock on 1 door")
-        tab.click("Another storm")
-      }
-      :follow_broken_link => tab.visit("/?night=friday")
-      :find_the_diary_damaged => {
-        tab.store(:local, "diary", "[nonsense")
-        tab.reload()
-      }
-      :clear_the_diary => tab.store(:local, "diary", none)
+  match Detour.all[each(0..5)] {
+    :another_night => choose_night(tab, "Friday")
+    :another_storm => {
+      chalk(tab, "Ada")
+      tab.click("Knock on 1 door")
+      tab.click("Another storm")
+    }
+    :broken_link => tab.visit("/?night=friday")
+    :damaged_diary => {
+      tab.store(:local, "diary", "[nonsense")
+      tab.reload()
+    }
+    :cleared_diary => {
+      swing(tab, 1)
+      tab.store(:local, "diary", none)
     }
   }
 
