@@ -72,3 +72,15 @@ test "the windy side is labeled as the night's wind blows" {
   choose_night(tab, "Wednesday")
   expect tab.texts(css(".vane.windy")) == ["south · windy side · air comes in"]
 }
+
+test "on a small phone, a press on the edge of a door's number swings that door" {
+  tab = open_game("/?night=sunday&storm=2")
+  tab.resize(568, 320)
+  wait(500ms)
+  number = css(".door span", text: "6")
+  box = tab.bounding_box(number)
+  tab.point_at(number, box.width - 2.0, box.height - 4.0)
+  tab.pointer_down()
+  tab.pointer_up()
+  expect tab.texts(css(".door[aria-pressed=false]")) == ["6"]
+}
