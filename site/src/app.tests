@@ -1,5 +1,5 @@
 import test_tabs { css, wait }
-import ./helpers { chalk, choose_night, open_game, ribbon, swing }
+import ./helpers { chalk, choose_night, open_game, ribbon, screens, swing }
 import ./rules/houses { Night }
 
 with test_tabs
@@ -34,7 +34,6 @@ test "the largest house and its notebook fit a phone and a laptop" {
 test "each house is whole on the screen, however a phone is held" {
   set_time_limit(180s)
   tab = open_game("/")
-  screens = [(740, 360), (568, 320), (932, 430), (360, 740), (320, 450), (1280, 720)]
   for night in Night.all {
     choose_night(tab, night.day)
     for (width, height) in screens {

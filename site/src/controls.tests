@@ -1,7 +1,8 @@
 import test_tabs { BrowserTab, TestColor, css, wait }
 import ./helpers {
-  basils_night, color_near, choose_night, open_game, readings, ribbon, swing, tally,
+  basils_night, color_near, choose_night, open_game, readings, ribbon, screens, swing, tally,
 }
+import ./rules/houses { Night }
 
 with test_tabs
 
@@ -83,4 +84,31 @@ test "on a small phone, a press on the edge of a door's number swings that door"
   tab.pointer_down()
   tab.pointer_up()
   expect tab.texts(css(".door[aria-pressed=false]")) == ["6"]
+}
+
+// `point_at` fails if a press there would go to anything else.
+fn point_round_the_rim(tab: BrowserTab, target: Str) {
+  box = tab.bounding_box(target)
+  for (across, down) in [(0.2, 0.2), (0.8, 0.2), (0.8, 0.8), (0.2, 0.8)] {
+    tab.point_at(target, across * box.width, down * box.height)
+  }
+}
+
+test "a press on any number, letter or name goes to its own door, hook or bedroom" {
+  set_time_limit(240s)
+  night = Night.all[each(0..7)]
+  tab = open_game("/?night={night.name}&storm=2")
+  labels = tab.texts(css(".pin button > span"))
+  for (width, height) in screens {
+    tab.resize(width, height)
+    wait(250ms)
+    buttons = tab.bounding_boxes(css(".pin button"))
+    expect buttons.size == labels.size
+
+    // Pointing is slow, so this only tries a label that another button reaches.
+    for index, box in tab.bounding_boxes(css(".pin button > span")) {
+      if buttons.count(button => button.overlaps(box)) == 1 { continue }
+      point_round_the_rim(tab, css(".pin button > span", text: labels[index]))
+    }
+  }
 }
