@@ -1,6 +1,9 @@
-.controls { position: absolute; inset: 0; line-height: 1 }
-.pin { position: absolute; display: grid; translate: -50% -50% }
-button { font-size: inherit; cursor: pointer; touch-action: manipulation }
+.controls { position: absolute; inset: 0; isolation: isolate; line-height: 1 }
+
+/* A pin has no size, and isn't moved by `translate`, which would trap its label's z-index in it. */
+.pin { position: absolute; display: flex; align-items: center; justify-content: center; width: 0; height: 0 }
+
+button { flex: none; font-size: inherit; cursor: pointer; touch-action: manipulation }
 button, button:hover { background: none }
 
 .bedroom { position: relative; min-height: 0; aspect-ratio: 1; border-radius: 0.3em; opacity: 1 }
@@ -46,6 +49,9 @@ button, button:hover { background: none }
   min-height: 0;
   border-radius: 1em;
 }
+
+/* On a small screen, a fitting's unseen margin reaches its neighbors, so their labels lie over it. */
+.fitting span, .name, .tag { z-index: 1 }
 
 .fitting span {
   display: grid;

@@ -1,7 +1,9 @@
-import test_tabs { BrowserTab, TestColor, css, wait }
+import test_tabs { BoundingBox, BrowserTab, TestColor, css, wait }
 import ./helpers {
   basils_night, color_near, choose_night, open_game, readings, ribbon, screens, swing, tally,
 }
+import ./picture/layout { Camera }
+import ./picture/vector { Vector }
 import ./rules/houses { Night }
 
 with test_tabs
@@ -74,6 +76,23 @@ test "the windy side is labeled as the night's wind blows" {
   expect tab.texts(css(".vane.windy")) == ["south · windy side · air comes in"]
 }
 
+test "each button is centered on its own room, door or hook" {
+  tab = open_game("/?night=sunday&storm=2")
+  house = Night.sunday.plan()
+  points = house.bedrooms.map(room => layout.room_area(house, room).center)
+    + (house.doors + house.hooks).map(link => layout.gap_point(house, link))
+  for (width, height) in [(568, 320), (360, 740)] {
+    tab.resize(width, height)
+    wait(250ms)
+    picture = tab.bounding_box(css("#scene"))
+    camera = Camera(house, Vector(picture.width, picture.height))
+    for index, box in tab.bounding_boxes(css(".pin button")) {
+      middle = Vector(box.x + box.width / 2.0 - picture.x, box.y + box.height / 2.0 - picture.y)
+      expect (middle - camera.to_screen(points[index])).length() < 1.0
+    }
+  }
+}
+
 test "on a small phone, a press on the edge of a door's number swings that door" {
   tab = open_game("/?night=sunday&storm=2")
   tab.resize(568, 320)
@@ -86,12 +105,14 @@ test "on a small phone, a press on the edge of a door's number swings that door"
   expect tab.texts(css(".door[aria-pressed=false]")) == ["6"]
 }
 
-// `point_at` fails if a press there would go to anything else.
-fn point_round_the_rim(tab: BrowserTab, target: Str) {
-  box = tab.bounding_box(target)
-  for (across, down) in [(0.2, 0.2), (0.8, 0.2), (0.8, 0.8), (0.2, 0.8)] {
-    tab.point_at(target, across * box.width, down * box.height)
-  }
+// The point of a label, short of its rounded corners, that's nearest to the middle of a button.
+fn nearest_point(label: BoundingBox, button: BoundingBox) -> (F64, F64) {
+  (across, down) =
+    (button.x + button.width / 2.0 - label.x, button.y + button.height / 2.0 - label.y)
+  (
+    across.clamp(0.2 * label.width, 0.8 * label.width),
+    down.clamp(0.2 * label.height, 0.8 * label.height),
+  )
 }
 
 test "a press on any number, letter or name goes to its own door, hook or bedroom" {
@@ -105,10 +126,14 @@ test "a press on any number, letter or name goes to its own door, hook or bedroo
     buttons = tab.bounding_boxes(css(".pin button"))
     expect buttons.size == labels.size
 
-    // Pointing is slow, so this only tries a label that another button reaches.
-    for index, box in tab.bounding_boxes(css(".pin button > span")) {
-      if buttons.count(button => button.overlaps(box)) == 1 { continue }
-      point_round_the_rim(tab, css(".pin button > span", text: labels[index]))
+    // `point_at` fails if a press there would go to anything else. It's slow, so this only tries
+    // where another button reaches.
+    for own, label in tab.bounding_boxes(css(".pin button > span")) {
+      for other, button in buttons {
+        if other == own or not button.overlaps(label) { continue }
+        (x, y) = nearest_point(label, button)
+        tab.point_at(css(".pin button > span", text: labels[own]), x, y)
+      }
     }
   }
 }
