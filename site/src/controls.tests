@@ -137,3 +137,12 @@ test "a press on any number, letter or name goes to its own door, hook or bedroo
     }
   }
 }
+
+test "on a phone, a reading doesn't hide a sleeper's name" {
+  tab = open_game("/?night=thursday&storm=2")
+  tab.resize(375, 553)
+  wait(500ms)
+  ribbon(tab, "A")
+  tag = tab.bounding_box(css(".tag"))
+  for name in tab.bounding_boxes(css(".name")) { expect not tag.overlaps(name) }
+}
