@@ -1,6 +1,8 @@
-import test_tabs { css, wait }
+import test_tabs { BrowserTab, css, wait }
 import ./helpers { chalk, choose_night, open_game, ribbon, screens, swing }
+import ./rules/helpers as rule_helpers { windows_of }
 import ./rules/houses { Night }
+import ./words
 
 with test_tabs
 
@@ -46,6 +48,40 @@ test "each house is whole on the screen, however a phone is held" {
       }
     }
   }
+}
+
+fn expect_every_label_clear(tab: BrowserTab) {
+  for (width, height) in screens {
+    tab.resize(width, height)
+    wait(250ms)
+    expect not tab.overflows_horizontally(css(".week"))
+    picture = tab.bounding_box(css("#scene"))
+    labels = tab.bounding_boxes(css(".name, .tag, .fitting span, .vane"))
+    for index, label in labels {
+      expect picture.x <= label.x and label.x + label.width <= picture.x + picture.width
+      expect picture.y <= label.y and label.y + label.height <= picture.y + picture.height
+      for other in labels[..index] { expect not label.overlaps(other) }
+    }
+  }
+}
+
+// With a reading at every hook, and then with a fate beside every name, labels are at their
+// largest.
+test "no label is covered or cut off, in any house on any screen" {
+  set_time_limit(240s)
+  night = Night.all[each(0..7)]
+  house = night.plan()
+  tab = open_game("/?night={night.name}&storm=2")
+  for hook in 0..house.hooks.size { ribbon(tab, words.hook(hook)) }
+  for bedroom in 0..house.bedrooms.size {
+    if not windows_of(night, 2).has(bedroom) { chalk(tab, words.sleeper(bedroom)) }
+  }
+
+  expect tab.count(css(".tag")) == house.hooks.size
+  expect_every_label_clear(tab)
+  tab.click(css(".knock button"))
+  expect tab.count(css(".name small")) == house.bedrooms.size
+  expect_every_label_clear(tab)
 }
 
 test "on a phone held sideways, the house stays in view from the first ribbon to the knock" {
