@@ -2,7 +2,7 @@
 
 A puzzle about drafts. It's midnight at a boarding school, and some of the locked bedrooms have a window open to the blizzard. Work out which, and wake nobody else.
 
-1. **Hang ribbons** on the lettered hooks, to see which way the air moves and how hard.
+1. **Hang ribbons** on the lettered hooks, to see which way the air moves and how hard. On a small screen, a reading is an arrow and a number from 0 to 4.
 2. **Shut and open** the numbered doors, to steer it. A notebook keeps the readings.
 3. **Chalk** the bedrooms that you suspect, and **knock**. Every corridor door then opens, and flakes show the whole flow.
 
@@ -43,7 +43,7 @@ These are only tested:
 - Nothing on the page shows which windows are open until the knock. At the Lodge and at School House, two storms with the same notes are compared by their text, their elements' classes, styles and labels, and every pixel of a small picture of the house.
 - Flakes keep out of bedrooms whose windows are shut.
 - The round on the screen is the one that its saved moves give.
-- Each house is whole on six screens, from 568 by 320 to 1280 by 720.
+- Each house is whole on eight screens, from 568 by 320 to 1280 by 720. No label there is covered or cut off, and a press on one goes to its own door, hook or bedroom.
 - Reading the floor plans, saving, links, and all else that the page draws and says.
 
 These are checked at run time: a round won't start in a house with no fair placement, and a floor plan won't load if a link doesn't lie between two spaces.

@@ -94,12 +94,13 @@ main dialog { border: 1px solid var(--trim); background: var(--panel) }
   main > header { padding-inline: 0.75rem }
   .night > aside { border: 0; overflow: visible; padding: 0.75rem }
   h1 { font-size: 1.25rem }
-  .week { order: 1; width: 100% }
-  .week button { flex: 1; width: auto }
+  .week { order: 1; width: 100%; gap: 0 }
+  .week button { flex: 1; width: auto; min-width: 0 }
 }
 
 /* On a phone held sideways, the picture takes the whole height, and the rest scrolls beside it. */
 @media (max-height: 30rem) and (orientation: landscape) {
   main { --picture-width: calc(100% - clamp(15rem, 40%, 23rem)); padding-left: var(--picture-width) }
   .night { grid-template: auto / minmax(0, 1fr) }
+  .week .stars { font-size: 0.5rem }
 }

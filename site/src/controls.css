@@ -20,12 +20,16 @@ button, button:hover { background: none }
   background: #0d122699;
   color: #eee6d6;
   font: 1.05em/1 var(--font-heading);
+  text-align: center;
   white-space: nowrap;
 }
 
-.name small { font: italic 0.9em/1 var(--font-heading); color: inherit }
-.faces-north .name, .turned .faces-south .name { inset-block: auto 0.35em }
-.faces-south .name, .turned .faces-north .name { inset-block: 0.35em auto }
+.name small { display: block; font: italic 0.9em/1 var(--font-heading); color: inherit }
+.faces-north .name { inset-block: auto 0.35em }
+.faces-south .name { inset-block: 0.35em auto }
+.turned .faces-north .name { inset-block: 0.6em auto }
+.turned .faces-south .name { inset-block: auto 0.6em }
+.cramped .name { padding: 0.15em 0.3em }
 [aria-pressed="true"] .name { background: white; color: #1b2340 }
 .is-found .name { background: var(--found); color: #0d2a18 }
 .is-woken .name { background: var(--ribbon); color: #38090f }
@@ -91,6 +95,12 @@ button, button:hover { background: none }
 .tag.beside { top: 50%; left: calc(50% + 1.9em); translate: 0 -50% }
 .tag.beside.leftward { left: auto; right: calc(50% + 1.9em) }
 .tag.pencil { background: #232a45; color: #c5cde4; font-style: italic; font-weight: 400 }
+
+/* A short tag has the notebook's number for its level, and is tucked against its hook. */
+.cramped .tag { justify-content: center; gap: 0; min-width: 1.2em; height: 1.2em; padding: 0 0.2em }
+.cramped .tag:not(.beside) { top: 0.9em }
+.cramped .tag.beside { left: 0.9em }
+.cramped .tag.beside.leftward { left: auto; right: 0.9em }
 
 .arrow { display: inline-flex; rotate: calc(var(--heading) + var(--north, 0deg)) }
 .arrow :global(svg) { width: 1.1em; height: 1.1em; stroke-width: 3 }

@@ -9,11 +9,20 @@ import ./rules/ribbon { Reading }
 import ./rules/verdict
 import ./words
 
+// Text shrinks with the house, until it would be too small to read.
+const smallest_text = 11.0
+
+fn text_size(camera: Camera) -> F64 { (14.0 * camera.scale).clamp(smallest_text, 18.0) }
+
+// Once the text has stopped shrinking, the labels have to be shorter to keep clear of each other.
+fn is_cramped(camera: Camera) -> Bool { text_size(camera) == smallest_text }
+
 pub view Controls(camera: Camera) {
   <div
     class="controls"
     class.turned={camera.is_turned}
-    style.font-size="{(14.0 * camera.scale).clamp(11.0, 18.0)}px"
+    class.cramped={is_cramped(camera)}
+    style.font-size="{text_size(camera)}px"
   >
     for side in Side.all { <Weathervane side={side}/> }
     for bedroom in 0..game.house.bedrooms.size { <Bedroom bedroom={bedroom} camera={camera}/> }
@@ -113,7 +122,9 @@ view Hook(hook: Int, camera: Camera) {
           class.leftward={camera.to_screen(point).x > camera.screen.x / 2.0}
         >
           <Arrow reading={reading}/>
-          <span aria-hidden="true">{reading.level.label}</span>
+          <span aria-hidden="true">
+            if is_cramped(camera) { "{Int(reading.level)}" } else { {reading.level.label} }
+          </span>
           <span class="sr-only">"{words.hook(hook)}: {words.reading(reading)}"</span>
         </p>
       }

@@ -146,3 +146,13 @@ test "on a phone, a reading doesn't hide a sleeper's name" {
   tag = tab.bounding_box(css(".tag"))
   for name in tab.bounding_boxes(css(".name")) { expect not tag.overlaps(name) }
 }
+
+test "a tag names its level where there's room, and otherwise gives the notebook's number" {
+  tab = open_game(basils_night)
+  ribbon(tab, "A")
+  expect tab.texts(css(".tag > [aria-hidden]")) == ["Steady"]
+  tab.resize(568, 320)
+  wait(500ms)
+  expect tab.texts(css(".tag > [aria-hidden]")) == ["2"] and tab.count(css(".tag .to-west")) == 1
+  expect readings(tab) == ["A: Steady, blowing west"]
+}

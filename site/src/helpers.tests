@@ -4,7 +4,9 @@ import test_tabs { BrowserTab, TestColor, css, open_blank_tab, wait }
 pub const basils_night = "/?night=monday&storm=2"
 
 // Phones held sideways and upright, less the browser's own bars, and then a tablet and a laptop.
-pub const screens = [(740, 360), (568, 320), (932, 430), (360, 740), (375, 553), (320, 450), (768, 1024), (1280, 720)]
+pub const screens = [
+  (740, 360), (568, 320), (932, 430), (360, 740), (375, 553), (320, 450), (768, 1024), (1280, 720),
+]
 
 // Opens a puzzle at a low frame rate, since every frame of a test has to be painted.
 pub fn open_game(address: Str, browser: Str = "tab") -> BrowserTab {
