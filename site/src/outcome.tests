@@ -115,3 +115,12 @@ test "nothing gives the open window away until the knock, and then only it is dr
   wait(1s)
   expect windows_drawn_open(tab) == ["Basil"]
 }
+
+test "on an upright phone, the knock doesn't scroll the north bedrooms away" {
+  tab = open_game("/?night=sunday&storm=2")
+  tab.resize(375, 553)
+  wait(500ms)
+  chalk(tab, "Ada")
+  tab.click("Knock on 1 door")
+  expect tab.bounding_box("Chalk Ada’s room").y >= 0.0
+}
