@@ -1,5 +1,5 @@
 import test_tabs { BrowserTab, css, wait }
-import ./helpers { basils_night, chalk, color_near, open_game, swing, tally }
+import ./helpers { basils_night, chalk, choose_night, color_near, open_game, screens, swing, tally }
 
 with test_tabs
 
@@ -123,4 +123,27 @@ test "on an upright phone, the knock doesn't scroll the north bedrooms away" {
   chalk(tab, "Ada")
   tab.click("Knock on 1 door")
   expect tab.bounding_box("Chalk Ada’s room").y >= 0.0
+}
+
+fn shows_whole_picture(tab: BrowserTab, height: Int) -> Bool {
+  picture = tab.bounding_box(css("#scene"))
+
+  // A browser scrolls by whole pixels.
+  picture.y > -1.0 and picture.y + picture.height < F64(height) + 1.0
+}
+
+test "on any screen, the whole flow is in view after the knock, and on coming back to it" {
+  set_time_limit(120s)
+  (width, height) = screens[each(0..screens.size)]
+  tab = open_game("/?night=sunday&storm=2")
+  tab.resize(width, height)
+  wait(500ms)
+  for sleeper in ["Ada", "Basil"] { chalk(tab, sleeper) }
+  tab.press_in("Knock on 2 doors", "enter")
+  expect shows_whole_picture(tab, height) and tab.is_focused(css(".outcome"))
+  for day in ["Monday", "Sunday"] { choose_night(tab, day) }
+  expect shows_whole_picture(tab, height)
+  tab.visit("/")
+  wait(500ms)
+  expect shows_whole_picture(tab, height)
 }
