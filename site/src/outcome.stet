@@ -23,7 +23,7 @@ pub view Knock() {
   live suspects = game.tonight.suspects.members()
 
   <div class="knock">
-    <button class="primary" disabled={@suspects.is_empty()} on.click={game.play(:knock)}>
+    <button class="primary" disabled={@suspects.is_empty()} on.click={knock()}>
       if @suspects.is_empty() {
         "Knock"
       } else {
@@ -40,10 +40,18 @@ pub view Knock() {
   </div>
 }
 
+fn knock() {
+  game.play(:knock)
+
+  // The focus scrolls to the outcome, which on a phone would take the flakes out of view.
+  Window.focus("outcome")
+  Window.scroll_into_view("scene")
+}
+
 pub view Outcome() {
   live stars = verdict.stars(game.tonight)
 
-  <section class="outcome" aria-label="Outcome" tabindex="-1" autofocus>
+  <section id="outcome" class="outcome" aria-label="Outcome" tabindex="-1">
     <StarRow stars={@stars}/>
     <h3>{headline(@stars)}</h3>
     <ul>
@@ -68,7 +76,7 @@ pub view Outcome() {
 }
 
 fn move_on(click: PointerEvent, night: Night) {
-  // A phone scrolls these buttons to where Knock was, so a double knock would skip the snow.
+  // A phone may scroll these buttons to where Knock was, so a double knock would skip the snow.
   if click.click_count > 1 { return }
   if night == game.tonight.night { game.another_storm() } else { game.go_to(night) }
   Window.focus("top")
