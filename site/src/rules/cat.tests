@@ -40,3 +40,29 @@ test "advice is paid for once, and lasts until it has been followed" {
   game.play(:ribbon(1))
   expect game.advice is none
 }
+
+type Wandering = List<(Bool, u8)> where it.size <= 12
+
+// The claims would let her take two minutes and say nothing, or name a test that tells nothing.
+test "whatever the player has tried, following the cat rules something out" (
+  night: Night,
+  storm: Storm,
+  steps: Wandering,
+) {
+  set_time_limit(120s)
+  var game = Round(night, storm)
+  (doors, hooks) = (game.house.doors.size, game.house.hooks.size)
+  for (is_door, which) in steps {
+    game.play(if is_door { :swing(Int(which) % doors) } else { :ribbon(Int(which) % hooks) })
+  }
+
+  before = possibilities(game.house, night.open_windows, game.notes).size
+  game.play(:ask_cat)
+  advice = game.advice else panic("the cat is stumped")
+  while game.step_toward(advice) is some(move) { game.play(move) }
+  if before == 1 {
+    expect verdict.stars(game) >= 2
+  } else {
+    expect possibilities(game.house, night.open_windows, game.notes).size < before
+  }
+}

@@ -155,6 +155,11 @@ pub fn Round.play(edit self, move: Move) {
     @has_knocked and @suspects == old @suspects and @minutes == old @minutes
   }
 
+  // Advice that has been paid for stays until the knock, or until its test is in the notebook.
+  claim if old @advice is some(advice) and not @has_knocked {
+    @advice == advice or (advice is :watch(doors, hook) and has_note(@notes, doors, hook))
+  }
+
   // Nothing is rubbed out of the notebook, and all that's added is what a ribbon now shows.
   claim @notes.starts_with(old @notes)
   claim every index in (old @notes).size..@notes.size {
