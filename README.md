@@ -41,7 +41,7 @@ These are only tested:
 - A placement doesn't rest on two nearly equal drafts that fall on either side of a level's edge.
 - On every night, any sleeper may be a culprit.
 - Nothing on the page shows which windows are open until the knock. At the Lodge and at School House, two storms with the same notes are compared by their text, their elements' classes, styles and labels, and every pixel of a small picture of the house.
-- Flakes keep out of bedrooms whose windows are shut.
+- In a sample of storms, flakes reach every bedroom whose window is open, and keep out of the rest.
 - The round on the screen is the one that its saved moves give.
 - Each house is whole on eight screens, from 568 by 320 to 1280 by 720. No label there is covered or cut off, and a press on one goes to its own door, hook or bedroom. School House is still whole after the knock.
 - Reading the floor plans, saving, links, and all else that the page draws and says.

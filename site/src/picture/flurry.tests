@@ -1,4 +1,6 @@
+import ../rules/helpers { windows_of }
 import ../rules/houses { Night }
+import ../rules/round { Storm }
 import ../rules/subset { Subset }
 
 fn settled(house: Plan, windows: Subset, doors: Subset) -> Flurry {
@@ -33,4 +35,18 @@ test "no flake strays into a bedroom whose window is shut" (
   for bedroom, is_snowy in snowy_bedrooms(snow) {
     expect not is_snowy or Subset { bits: windows }.has(bedroom)
   }
+}
+
+// The faintest drafts take a quarter of a minute to cross the Crooked Wing.
+test "after the knock, flakes come to every bedroom whose window is open" (
+  night: Night,
+  storm: Storm,
+) {
+  set_time_limit(120s)
+  (house, windows) = (night.plan(), windows_of(night, storm))
+  var snow = settled(house, windows, round.every_door(house))
+  drafts = air.flow(house, windows, round.every_door(house))
+  for _ in 0..60 { snow.advance(drafts, 0.25) }
+  expect snowy_bedrooms(snow)
+    == List.filled_by(house.bedrooms.size, bedroom => windows.has(bedroom))
 }
