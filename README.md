@@ -26,7 +26,7 @@ These are proved, for calls that return. All but the last stop at site/src/rules
 - **A ribbon shows its own draft.** Its five levels begin at 0, 0.02, 0.4, 1.3 and 2.2 windows' worth. Unless it's still, it points the way that the air crosses the floor plan.
 - **The notebook is true.** Each note is the reading for its hook and its doors, and every hanging ribbon has a note for the doors as they stand. Nothing else is noted, and nothing is rubbed out. So the same door settings always give the same readings. No move changes the house or its windows.
 - **The open windows can always be worked out from the notebook.** The player can get any hook noted under any setting of the doors, and no other choice of as many windows fits all those notes. That each house has such a placement to offer, and that it can be found in time, are only tested.
-- **Only the notes tell two storms apart.** Two storms on one night begin alike, apart from their windows. Under the same moves they keep the same clock, advice and all the rest, for as long as their notes agree. The windows are private to round.stet, which reveals them only after the knock.
+- **Only the notes tell two storms apart.** Two storms on one night begin alike, apart from their windows. Under the same moves they keep the same clock, advice and all the rest, for as long as their notes agree. The page is handed the windows only after the knock. Its code could still work them out, from the storm's number or by knocking on a copy of the round, so that it shows nothing of them is only tested.
 - **The cat never accuses the wrong sleepers.** Her advice stays until it's followed. That she always has some, and that it helps, are only tested.
 - **Each move does and costs what it says.** Swinging a door or hanging a ribbon takes one minute, asking the cat takes two, and all else is free. Before the knock, no note or advice comes free. After it, the chalk and the clock can't change. No more ribbons hang than the night allows.
 - **Stars are earned just as described above,** and there are none before the knock. So only the right answer earns two, and it earns three just when it's in time.

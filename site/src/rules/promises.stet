@@ -55,7 +55,7 @@ pub fn storms_begin_alike(night: Night, one: Storm, other: Storm) -> ProofOnly<B
 }
 
 // So long as their notes agree, two storms have the same clock, the same advice and all the rest.
-// That leaves only `revealed` to tell them apart.
+// That leaves `revealed` and `repeats`, which read the windows themselves.
 pub fn only_notes_tell_storms_apart(
   take one: Round,
   take other: Round,

@@ -21,7 +21,7 @@ pub const minutes_to_ask = 2
 pub type Round {
   pub readonly night: Night,
   pub readonly house: Plan,
-  // This is private so that no view can give it away. Other files get it from `revealed`.
+  // This is private so that no view gives it away by a slip. Other files get it from `revealed`.
   windows: Subset,
   pub readonly doors: Subset,
   // The hooks that have a ribbon, starting with the one that was hung first.
