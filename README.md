@@ -17,6 +17,15 @@ The browser keeps each night's moves and best stars. Two tabs on the same night 
 
 It's written in Stet, whose pages are experimental. It has only been tried in Chromium.
 
+## Questions for the owner
+
+The spec doesn't settle these.
+
+- **Should the cat's help cost the third star?** A player who asks at every step is late in 510 of the 601 puzzles. One who follows her tests and pays for a single hint never is. Hints could be cheaper, or Matron later.
+- **Should the cat drop advice that has gone stale?** She can't be asked again until her test has been made, even if other readings have settled it. Dropping it would change the clock in some saved nights.
+- **Should Wednesday and Friday differ for the same storm?** They open the same bedrooms for 7,411 of the 9,999 numbers. Each night draws its own number, so this only shows if someone edits a link. Changing it would change the puzzles in saves and links.
+- **Should a broken link say so?** It opens the latest night, or a fresh Monday, with no message.
+
 ## The rules that it keeps
 
 These are proved, for calls that return. All but the last stop at site/src/rules, and none of them says what the page draws.
@@ -27,7 +36,7 @@ These are proved, for calls that return. All but the last stop at site/src/rules
 - **The notebook is true.** Each note is the reading for its hook and its doors, and every hanging ribbon has a note for the doors as they stand. Nothing else is noted, and nothing is rubbed out. So the same door settings always give the same readings. No move changes the house or its windows.
 - **The open windows can always be worked out from the notebook.** The player can get any hook noted under any setting of the doors, and no other choice of as many windows fits all those notes. That each house has such a placement to offer, and that it can be found in time, are only tested.
 - **Only the notes tell two storms apart.** Two storms on one night begin alike, apart from their windows. Under the same moves they keep the same clock, advice and all the rest, for as long as their notes agree. The page is handed the windows only after the knock. Its code could still work them out, from the storm's number or by knocking on a copy of the round, so that it shows nothing of them is only tested.
-- **The cat never accuses the wrong sleepers.** Her advice stays until it's followed. That she always has some, and that it helps, are only tested.
+- **The cat never accuses the wrong sleepers.** Her advice stays until it's followed, or until the knock. That she always has some, and that it helps, are only tested.
 - **Each move does and costs what it says.** Swinging a door or hanging a ribbon takes one minute, asking the cat takes two, and all else is free. Before the knock, no note or advice comes free. After it, the chalk and the clock can't change. No more ribbons hang than the night allows.
 - **Stars are earned just as described above,** and there are none before the knock. So only the right answer earns two, and it earns three just when it's in time.
 - **The diary keeps each night's best stars and latest attempt,** and recording one night changes no other. Recording never loses a saved move, and a night is only started over by a tab that has all of its saved moves. Getting the diary to and from the browser's storage is only tested.
@@ -36,7 +45,8 @@ These are proved, for calls that return. All but the last stop at site/src/rules
 These are only tested:
 
 - In every state that a night can be in, air blows just when it has a way in and a way out. In a sample of states, each draft is within a ten-thousandth of a window's worth of a second solver's answer. Both take the flow through a gap to be proportional to the difference in pressure, which is simpler than real air.
-- In all 601 puzzles, the cat finds the answer before Matron's round, if her advice costs no time. At two minutes a hint, asking at every step usually loses the third star. From a sample of other notebooks, her advice always rules something out. After the knock, air passes through every open window.
+- In all 601 puzzles, the cat finds the answer before Matron's round, if her advice costs no time. After the knock, air passes through every open window.
+- From a sample of other notebooks, the cat's advice always rules something out.
 - Each storm opens the windows that it always has. A checksum covers all 9,999 on each night, by a quicker copy of the last step of the choice, which is compared with 51 real rounds a night. One storm a night is also tried in the browser.
 - A placement doesn't rest on two nearly equal drafts that fall on either side of a level's edge.
 - On every night, any sleeper may be a culprit.
