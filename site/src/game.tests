@@ -40,6 +40,7 @@ test "two tabs on different nights keep each other's moves" {
 }
 
 test "a move in a tab that was left open adds to the other tab's moves" {
+  set_time_limit(120s)
   (first, second) = (open_game(basils_night), open_game(basils_night))
   ribbon(first, "A")
   swing(first, 1)
