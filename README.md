@@ -2,13 +2,17 @@
 
 A puzzle about drafts. It's midnight at a boarding school, and some of the locked bedrooms have a window open to the blizzard. Work out which, and wake nobody else.
 
-1. **Hang ribbons** on the lettered hooks, to see which way the air moves and how hard. On a small screen, a reading is an arrow and a number from 0 to 4.
+1. **Hang ribbons** on the lettered hooks, to see which way the air moves and how hard. The notebook, the key and the tags on a small picture count in windows: 0 for Still, ¼ for Faint, 1 for Steady, 2 for Strong and 3+ for Gale.
 2. **Shut and open** the numbered doors, to steer it. A notebook keeps the readings.
 3. **Chalk** the bedrooms that you suspect, and **knock**. Every corridor door then opens, and flakes show the whole flow.
 
-There are seven nights, each in another house. You earn a star for finding every window, a second if you woke nobody else, and a third if you also knocked by Matron's round. Swinging a door or hanging a ribbon takes a minute, and asking the cat for a hint takes two. Thinking is free.
+There are seven nights, each in another house. You earn a star for finding every window, a second if you woke nobody else, and a third if you also knocked by Matron's round. Swinging a door or hanging a ribbon takes a minute, and asking the cat for a hint takes two, so hints may cost the third star. Thinking is free.
+
+The cat advises a test, or names the sleepers if your notes already settle it. She drops a test on the move that makes it stale, which is when every choice of windows that fits the notebook would give it the same reading. That costs nothing and gives no minutes back, and she says no more until she's asked again.
 
 The browser keeps each night's moves and best stars. Two tabs on the same night show the same attempt, and either can go on with it. The link button copies the address of the very puzzle that you're on. Following such a link replaces any other attempt at that night, and asks first if that's half played.
+
+A link is broken if it has a `night` or a `storm`, but the two don't name a puzzle. The page then opens the latest night, or a fresh Monday, and says so once, in a notice that stays until it's dismissed. A broken link saves nothing.
 
     stet run --watch    # serves the page
     stet test           # runs the tests, which need Chromium
@@ -16,15 +20,6 @@ The browser keeps each night's moves and best stars. Two tabs on the same night 
     stet release        # writes the site to site/dist
 
 It's written in Stet, whose pages are experimental. It has only been tried in Chromium.
-
-## Questions for the owner
-
-The spec doesn't settle these.
-
-- **Should the cat's help cost the third star?** A player who asks at every step is late in 510 of the 601 puzzles. One who follows her tests and pays for a single hint never is. Hints could be cheaper, or Matron later.
-- **Should the cat drop advice that has gone stale?** She can't be asked again until her test has been made, even if other readings have settled it. Dropping it would change the clock in some saved nights.
-- **Should Wednesday and Friday differ for the same storm?** They open the same bedrooms for 7,411 of the 9,999 numbers. Each night draws its own number, so this only shows if someone edits a link. Changing it would change the puzzles in saves and links.
-- **Should a broken link say so?** It opens the latest night, or a fresh Monday, with no message.
 
 ## The rules that it keeps
 
@@ -67,7 +62,7 @@ These are checked at run time: a round won't start in a house with no fair place
 | game.stet | The page's state, and saving it |
 | The rest | The views. controls.stet lays real buttons over the canvas, for keyboards and screen readers |
 
-Saves and links hold a storm's number, and not its windows. So changing a floor plan or the way that windows are chosen changes which puzzle they name, and rules/diary.tests then fails.
+Saves and links hold a storm's number, and not its windows. So changing a floor plan or the way that windows are chosen changes which puzzle they name, and rules/diary.tests then fails. Links must keep their puzzles, so Wednesday and Friday stay as they are, though they open the same bedrooms for 7,411 of the 9,999 numbers.
 
 The page uses Stet's look, data_table, tabs, dialog, toasts, tooltips and icons. It leaves out these parts:
 
