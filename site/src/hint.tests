@@ -1,5 +1,5 @@
 import test_tabs { css, wait }
-import ./helpers { basils_night, color_near, open_game, ribbon, swing, tally }
+import ./helpers { basils_night, chalk, color_near, open_game, ribbon, swing, tally }
 
 with test_tabs
 
@@ -21,4 +21,41 @@ test "the cat leads the way to the open window, at two minutes a time" {
   tab.click(ask)
   expect tab.texts(css(".hint")) == ["Your notes already settle it. Marmalade is glaring at Basil."]
   expect tally(tab)[2] == "12:09"
+}
+
+// Storm 1 opens Ada's window.
+test "the cat drops her test once the notes leave one sleeper, in time for three stars" {
+  tab = open_game("/?night=monday&storm=1")
+  tab.click(ask)
+  ribbon(tab, "A")
+  expect tab.texts(css(".hint")) == ["Marmalade would hang a ribbon on hook B."]
+  swing(tab, 1)
+  expect tab.texts(css(".hint")) == [ask] and tally(tab)[2] == "12:04"
+  chalk(tab, "Ada")
+  tab.click("Knock on 1 door")
+  expect tab.is_visible("A perfect round")
+}
+
+test "she drops a test that can't tell Basil from Ada, and has another if she's asked again" {
+  tab = open_game(basils_night)
+  tab.click(ask)
+  ribbon(tab, "A")
+  swing(tab, 2)
+  ribbon(tab, "B")
+  expect tab.texts(css(".hint")) == [ask] and tally(tab)[2] == "12:05"
+  tab.reload()
+  expect tab.texts(css(".hint")) == [ask] and tally(tab)[2] == "12:05"
+  tab.click(ask)
+  expect tab.texts(css(".hint")) == ["Marmalade would shut door 1 and hang a ribbon on hook A."]
+  expect tally(tab)[2] == "12:07"
+}
+
+test "she keeps a test that still tells Basil from Cleo" {
+  tab = open_game(basils_night)
+  tab.click(ask)
+  ribbon(tab, "A")
+  for door in [2, 1] { swing(tab, door) }
+  expect tab.texts(css(".hint"))
+    == ["Marmalade would open door 1, open door 2 and hang a ribbon on hook B."]
+  expect tally(tab)[2] == "12:05"
 }
