@@ -10,6 +10,17 @@ pub type Advice = watch(doors: Subset, hook: Int) | accuse(bedrooms: Subset)
 const near_doors = 3
 const sample_size = 24
 
+// This is a choice of `count` windows, and it would have given these notes.
+pub spec fn fits(house: Plan, count: Int, notes: [Note], windows: Subset) -> Bool {
+  windows.bits < ways(house.bedrooms.size)
+    and windows.count() == count
+    and every note in notes { ribbon.explains(house, windows, note) }
+}
+
+pub spec fn tells_apart(house: Plan, doors: Subset, hook: Int, one: Subset, other: Subset) -> Bool {
+  ribbon.reading_at(house, one, doors, hook) != ribbon.reading_at(house, other, doors, hook)
+}
+
 // Every choice of `count` windows that would have given these notes.
 pub fn possibilities(house: Plan, count: Int, notes: [Note]) -> List<Subset> {
   placement.all_choices(house, count)

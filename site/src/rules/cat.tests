@@ -66,3 +66,29 @@ test "whatever the player has tried, following the cat rules something out" (
     expect possibilities(game.house, night.open_windows, game.notes).size < before
   }
 }
+
+// Works out from the whole notebook which readings a test could still give.
+fn readings_left(game: Round, doors: Subset, hook: Int) -> Set<Reading> {
+  possible = possibilities(game.house, game.night.open_windows, game.notes)
+  Set.of(possible.map(windows => ribbon.survey(game.house, windows, doors)[hook]))
+}
+
+test "wherever the player wanders, her test stands just while its reading is in doubt" (
+  night: Night,
+  storm: Storm,
+  steps: Wandering,
+) {
+  set_time_limit(120s)
+  var game = Round(night, storm)
+  (doors, hooks) = (game.house.doors.size, game.house.hooks.size)
+  for (is_door, which) in steps {
+    game.play(:ask_cat)
+    advice = game.advice else panic("the cat is stumped")
+    game.play(if is_door { :swing(Int(which) % doors) } else { :ribbon(Int(which) % hooks) })
+    if advice is :watch(setting, hook) and readings_left(game, setting, hook).size == 1 {
+      expect game.advice is none
+    } else {
+      expect game.advice == advice
+    }
+  }
+}

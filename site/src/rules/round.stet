@@ -44,6 +44,13 @@ pub type Round {
   }
   // The cat never accuses an innocent sleeper, or overlooks a guilty one.
   claim if @advice is some(:accuse(bedrooms)) { bedrooms == @windows }
+  // Nor does she waste the player's time. Making her test would rule out something that now fits.
+  claim if @advice is some(:watch(doors, hook)) {
+    any guess: Subset {
+      cat.fits(@house, @night.open_windows, @notes, guess)
+        and cat.tells_apart(@house, doors, hook, guess, @windows)
+    }
+  }
 
 spec fn has_note(notes: [Note], doors: Subset, hook: Int) -> Bool {
   any note in notes { note.doors == doors and note.hook == hook }
@@ -116,6 +123,18 @@ spec fn minutes_for(game: Round, move: Move) -> Int {
   }
 }
 
+// Every choice of windows that fits the notebook would give the same reading for this test.
+spec fn is_stale(game: Round, advice: Advice) -> Bool {
+  :watch(doors, hook) = advice else return false
+  every one: Subset {
+    every other: Subset {
+      not cat.fits(game.house, game.night.open_windows, game.notes, one)
+        or not cat.fits(game.house, game.night.open_windows, game.notes, other)
+        or not cat.tells_apart(game.house, doors, hook, one, other)
+    }
+  }
+}
+
 // A move that names something the house hasn't got is ignored, since it may come from an old save.
 pub fn Round.play(edit self, move: Move) {
   claim @night == old @night and identical(@house, old @house) and @windows == old @windows
@@ -155,10 +174,13 @@ pub fn Round.play(edit self, move: Move) {
     @has_knocked and @suspects == old @suspects and @minutes == old @minutes
   }
 
-  // Advice that has been paid for stays until the knock, or until its test is in the notebook.
-  claim if old @advice is some(advice) and not @has_knocked {
-    @advice == advice or (advice is :watch(doors, hook) and has_note(@notes, doors, hook))
+  // Advice that has been paid for stays until the knock, or until the move that makes it stale.
+  claim if old @advice is some(advice) {
+    @advice == if @has_knocked or is_stale(self, advice) { none } else { some(advice) }
   }
+
+  // The cat never offers advice unasked.
+  claim if old @advice is none and move != :ask_cat { @advice is none }
 
   // Nothing is rubbed out of the notebook, and all that's added is what a ribbon now shows.
   claim @notes.starts_with(old @notes)
