@@ -21,15 +21,48 @@ pub spec fn tells_apart(house: Plan, doors: Subset, hook: Int, one: Subset, othe
   ribbon.reading_at(house, one, doors, hook) != ribbon.reading_at(house, other, doors, hook)
 }
 
+spec fn divides(house: Plan, possible: [Subset], doors: Subset, hook: Int) -> Bool {
+  any one in possible {
+    any other in possible { tells_apart(house, doors, hook, one, other) }
+  }
+}
+
 // Every choice of `count` windows that would have given these notes.
 pub fn possibilities(house: Plan, count: Int, notes: [Note]) -> List<Subset> {
+  claim every windows: Subset { result.has(windows) == fits(house, count, notes, windows) }
+
   placement.all_choices(house, count)
     .filter(windows => { notes.all(note => ribbon.explains(house, windows, note)) })
+}
+
+// The possibilities that these new notes leave. They share their doors, so one survey checks them
+// all.
+pub fn narrowed(house: Plan, possible: [Subset], doors: Subset, notes: [Note]) -> List<Subset> {
+  proved require every note in notes { note.doors == doors }
+  claim every windows: Subset {
+    result.has(windows)
+      == (possible.has(windows) and every note in notes { ribbon.explains(house, windows, note) })
+  }
+
+  possible.filter(windows => {
+    readings = ribbon.survey(house, windows, doors)
+    notes.all(note => readings.get(note.hook) == note.reading)
+  })
+}
+
+// Whether these possibilities disagree about what a test would show.
+pub fn is_in_doubt(house: Plan, possible: [Subset], doors: Subset, hook: Int) -> Bool {
+  claim result == divides(house, possible, doors, hook)
+
+  first = possible.first() else return false
+  reading = ribbon.reading_at(house, first, doors, hook)
+  possible.any(windows => ribbon.reading_at(house, windows, doors, hook) != reading)
 }
 
 // Returns none if no test could narrow the possibilities, which a fair puzzle never comes to.
 pub fn advise(house: Plan, possible: [Subset], doors: Subset, ribbons: [Int]) -> Advice? {
   claim if result is some(:accuse(bedrooms)) { possible == [bedrooms] }
+  claim if result is some(:watch(setting, hook)) { divides(house, possible, setting, hook) }
 
   if possible is [only] { return :accuse(only) }
   sample = possible.chunks(possible.size / sample_size + 1).map(chunk => chunk[0])
@@ -46,16 +79,23 @@ fn best_test(
   most_swings: Int,
 ) -> Advice? {
   claim result is not some(:accuse(_))
+  claim if result is some(:watch(setting, hook)) { divides(house, possible, setting, hook) }
 
   var best: Advice? = none, best_worth = 0.0
   for bits in 0..ways(house.doors.size) {
+    invariant if best is some(:watch(chosen, at)) { divides(house, possible, chosen, at) }
+
     setting = Subset { bits }
     swings = setting.differences(doors).count()
     if swings > most_swings { continue }
     surveys = possible.map(windows => ribbon.survey(house, windows, setting))
     for hook in 0..house.hooks.size {
+      invariant if best is some(:watch(chosen, at)) { divides(house, possible, chosen, at) }
+
+      readings = surveys.map(survey => survey[hook])
+      if readings.all(reading => reading == readings[0]) { continue }
       minutes = max(swings + (if ribbons.has(hook) { 0 } else { 1 }), 1)
-      worth = surprise(surveys.map(survey => survey[hook])) / F64(minutes)
+      worth = surprise(readings) / F64(minutes)
       if worth > best_worth { (best, best_worth) = (:watch(setting, hook), worth) }
     }
   }

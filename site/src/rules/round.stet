@@ -28,8 +28,11 @@ pub type Round {
   pub readonly ribbons: List<Int> = [],
   pub readonly notes: List<Note> = [],
   pub readonly suspects: Subset = Subset {},
-  // What the cat has advised, until it has been followed.
+  // What the cat has advised, until it goes stale.
   pub readonly advice: Advice? = none,
+  // While she advises a test, the choices of windows that fit the notebook. They're kept because
+  // going through the whole notebook again would hold up each move.
+  possible: List<Subset> = [],
   pub readonly minutes: Int = 0,
   pub readonly has_knocked: Bool = false,
 }
@@ -42,6 +45,7 @@ pub type Round {
   claim every hook in @ribbons {
     0 <= hook < @house.hooks.size and has_note(@notes, @doors, hook)
   }
+  claim if @has_knocked { @advice is none }
   // The cat never accuses an innocent sleeper, or overlooks a guilty one.
   claim if @advice is some(:accuse(bedrooms)) { bedrooms == @windows }
   // Nor does she waste the player's time. Making her test would rule out something that now fits.
@@ -49,6 +53,11 @@ pub type Round {
     any guess: Subset {
       cat.fits(@house, @night.open_windows, @notes, guess)
         and cat.tells_apart(@house, doors, hook, guess, @windows)
+    }
+  }
+  claim if @advice is some(:watch(_, _)) {
+    every guess: Subset {
+      @possible.has(guess) == cat.fits(@house, @night.open_windows, @notes, guess)
     }
   }
 
@@ -220,8 +229,10 @@ fn Round.hang(edit self, hook: Int) {
 }
 
 fn Round.ask_cat(edit self) {
-  possible = cat.possibilities(@house, @night.open_windows, @notes)
-  @advice = cat.advise(@house, possible, @doors, @ribbons)
+  proved require not @has_knocked
+
+  @possible = cat.possibilities(@house, @night.open_windows, @notes)
+  @advice = cat.advise(@house, @possible, @doors, @ribbons)
   @minutes += minutes_to_ask
 }
 
@@ -242,12 +253,29 @@ fn Round.arrange(edit self, doors: Subset, take ribbons: List<Int>) {
   proved require ribbons.size <= @night.ribbons
   proved require every hook in ribbons { 0 <= hook < @house.hooks.size }
 
-  for hook in ribbons {
+  var fresh = List<Note>()
+  for index, hook in ribbons {
+    invariant every done in ribbons[..index] {
+      has_note(@notes, doors, done) or has_note(fresh, doors, done)
+    }
+
     if @noted(doors, hook) is not none { continue }
     reading = ribbon.reading_at(@house, @windows, doors, hook) else panic("there's no such hook")
-    @notes.push(Note { doors, hook, reading })
+    fresh.push(Note { doors, hook, reading })
   }
 
+  if not fresh.is_empty() { @write_down(doors, fresh) }
   (@doors, @ribbons) = (doors, ribbons)
-  if @advice is some(advice) and @step_toward(advice) is none { @advice = none }
+}
+
+// Any note can make the cat's test stale, and a note of that very test always does.
+fn Round.write_down(edit self, doors: Subset, fresh: [Note]) {
+  proved require every note in fresh {
+    note.doors == doors and ribbon.explains(@house, @windows, note)
+  }
+
+  @notes.extend(fresh)
+  some(:watch(setting, hook)) = @advice else return
+  @possible = cat.narrowed(@house, @possible, doors, fresh)
+  if not cat.is_in_doubt(@house, @possible, setting, hook) { @advice = none }
 }
