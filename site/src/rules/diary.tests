@@ -2,8 +2,10 @@
 // that the page has always given, so if one changes, so does a puzzle that someone has saved or
 // shared.
 import crc
+import random
+import ./cat { Advice }
 import ./helpers { every_storm, windows_of }
-import ./ribbon
+import ./ribbon { Note }
 import ./subset { Subset, ways }
 
 // The bedrooms that the first, second and last storms open.
@@ -61,4 +63,43 @@ test "each door and hook gives the readings that it always has" {
   })
 
   expect checksum(lines) == readings_checksum(night)
+}
+
+// Wanders as the first release let a player, who could only ask again once her test was noted.
+fn first_release_night(night: Night, storm: Storm) -> Attempt {
+  var attempt = Attempt { night, storm }, game = Round(night, storm), dice = random.new(storm)
+  var unfollowed: Advice? = none
+  for _ in 0..3 * storm {
+    move: Move = match dice.below(3) {
+      0 if unfollowed is none => :ask_cat
+      1 => :swing(dice.below(game.house.doors.size))
+      else => :ribbon(dice.below(game.house.hooks.size))
+    }
+
+    game.play(move)
+    attempt.moves.push(move)
+    if move == :ask_cat { unfollowed = game.advice }
+    if unfollowed is some(advice) and game.step_toward(advice) is none { unfollowed = none }
+  }
+
+  for bedroom in windows_of(night, storm).members() { attempt.moves.push(:chalk(bedroom)) }
+  attempt.moves.push(:knock)
+  attempt
+}
+
+// The checksum is the first release's own.
+test "a night that was saved with hints keeps its notebook, clock and stars" {
+  set_time_limit(120s)
+  var lines = List<Text>()
+  for night in Night.all {
+    for storm in 1..=12 {
+      game = first_release_night(night, storm).replay()
+      lines.push("{game.minutes} minutes, {verdict.stars(game)} stars")
+      for Note { doors, hook, reading } in game.notes {
+        lines.push("{doors.bits} {hook} {reading.level.name} {reading.heading?.name else ""}")
+      }
+    }
+  }
+
+  expect checksum(lines) == 4_191_069_540
 }
