@@ -85,6 +85,48 @@ test "a broken link and a damaged diary both lead to a fresh Monday" {
   expect tally(tab) == ["1", "1", "12:00"]
 }
 
+const broken = "That link is broken, so this isn't the puzzle that was shared."
+
+test "on a first visit, a broken link opens a fresh Monday and says so once" {
+  set_time_limit(120s)
+  tab = open_game(
+    each(
+      "/?night=friday&storm=",
+      "/?night=friday",
+      "/?storm=12",
+      "/?night=fryday&storm=12",
+      "/?night=friday&storm=0",
+      "/?night=friday&storm=10000",
+    )
+  )
+  expect tab.texts(css("h2")) == ["The Lodge"] and tally(tab) == ["1", "1", "12:00"]
+  expect tab.is_visible(broken)
+  tab.reload()
+  expect tab.texts(css("h2")) == ["The Lodge"] and not tab.is_visible(broken)
+}
+
+test "a broken link to a half-played night says so, asks nothing and leaves the night as it was" {
+  set_time_limit(120s)
+  tab = open_game("/?night=tuesday&storm=1")
+  ribbon(tab, "A")
+  tab.visit("/?night=tuesday&storm=2x")
+  expect tab.is_visible(broken) and not tab.is_visible("Give up your Tuesday night?")
+  expect tally(tab)[2] == "12:01" and readings(tab) == ["A: Gale, blowing east"]
+  expect copied_link(tab).ends_with("/?night=tuesday&storm=1")
+}
+
+test "a whole link gets no message, and nor does an address that's no link" {
+  set_time_limit(120s)
+  (address, heading) = each(
+    ("/", "The Lodge"),
+    ("/?from=chat", "The Lodge"),
+    ("/?night=friday&storm=12&from=chat", "The Crooked Wing"),
+  )
+  tab = open_game(address)
+  expect tab.texts(css("h2")) == [heading] and not tab.is_visible(broken)
+  if heading == "The Crooked Wing" { expect copied_link(tab).ends_with("/?night=friday&storm=12") }
+}
+
 test "opening a friend's link doesn't cost a half-played night" {
   tab = open_game(basils_night)
   ribbon(tab, "A")
