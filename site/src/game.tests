@@ -127,6 +127,26 @@ test "a whole link gets no message, and nor does an address that's no link" {
   if heading == "The Crooked Wing" { expect copied_link(tab).ends_with("/?night=friday&storm=12") }
 }
 
+test "any link opens the puzzle that it names, or else says aloud that it can't and saves nothing" {
+  set_time_limit(240s)
+  night = each("night=monday", "night=mon", "night=Monday", "night", "from=chat")
+  (good_storms, bad_storms) = (["1", "9999"], ["", "0", "-3", "1.5", "1%", "99999999999999999999"])
+  tab = open_game("/?night=tuesday&storm=1")
+  ribbon(tab, "A")
+  for storm in bad_storms.list() + good_storms.list() {
+    before = tab.stored(:local, "diary")
+    tab.visit("/?storm={storm}&{night}")
+    heard = tab.texts(css("[aria-live], [role=alert], [role=status]")).join(" ")
+    expect tab.address() == "/"
+    if night == "night=monday" and good_storms.has(storm) {
+      expect not heard.contains(broken) and copied_link(tab).ends_with("/?{night}&storm={storm}")
+    } else {
+      expect heard.contains(broken) and tab.stored(:local, "diary") == before
+      expect tab.texts(css("h2")) == ["Junior House"] and tally(tab)[2] == "12:01"
+    }
+  }
+}
+
 test "opening a friend's link doesn't cost a half-played night" {
   tab = open_game(basils_night)
   ribbon(tab, "A")
