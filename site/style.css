@@ -103,4 +103,5 @@ main dialog { border: 1px solid var(--trim); background: var(--panel) }
   main { --picture-width: calc(100% - clamp(15rem, 40%, 23rem)); padding-left: var(--picture-width) }
   .night { grid-template: auto / minmax(0, 1fr) }
   .week .stars { font-size: 0.5rem }
+  .toasts { max-width: calc(100% - var(--picture-width) - 2rem) }
 }

@@ -2,6 +2,7 @@
 import router
 import storage
 import widgets/dialog
+import widgets/toasts
 import ./rules/diary { Attempt, Diary }
 import ./rules/houses { Night }
 import ./rules/round { Move, Storm }
@@ -46,11 +47,28 @@ pub fn share() -> Text {
 
 // A link is used once, or else a reload would go back to it from a later night.
 task use_up_link {
-  if router.query("night") is none { return }
-  named = linked_attempt()
+  if router.query("night") is none and router.query("storm") is none { return }
+  linked = linked_attempt() else {
+    router.replace("/")
+    await say_link_is_broken()
+    return
+  }
+
   save()
   router.replace("/")
-  if named is some(linked) and linked.storm != @attempt.storm { start_over(linked.storm) }
+  if linked.storm != @attempt.storm { start_over(linked.storm) }
+}
+
+fn say_link_is_broken() {
+  // A screen reader only announces a toast that comes after the page has been drawn.
+  await sleep(250ms)
+
+  // It stays until it's dismissed, since a link may be opened long before it's looked at.
+  toasts.show(
+    "That link is broken, so this isn't the puzzle that was shared.",
+    kind: :warning,
+    duration: 0s,
+  )
 }
 
 // Picks a night up where it was left.

@@ -1,4 +1,4 @@
-import test_tabs { BrowserTab, css }
+import test_tabs { BrowserTab, css, wait }
 import ./helpers { basils_night, chalk, choose_night, open_game, readings, ribbon, swing, tally }
 
 with test_tabs
@@ -102,6 +102,7 @@ test "on a first visit, a broken link opens a fresh Monday and says so once" {
   expect tab.texts(css("h2")) == ["The Lodge"] and tally(tab) == ["1", "1", "12:00"]
   expect tab.is_visible(broken)
   tab.reload()
+  wait(500ms)
   expect tab.texts(css("h2")) == ["The Lodge"] and not tab.is_visible(broken)
 }
 
@@ -110,6 +111,7 @@ test "a broken link to a half-played night says so, asks nothing and leaves the 
   tab = open_game("/?night=tuesday&storm=1")
   ribbon(tab, "A")
   tab.visit("/?night=tuesday&storm=2x")
+  wait(500ms)
   expect tab.is_visible(broken) and not tab.is_visible("Give up your Tuesday night?")
   expect tally(tab)[2] == "12:01" and readings(tab) == ["A: Gale, blowing east"]
   expect copied_link(tab).ends_with("/?night=tuesday&storm=1")
@@ -136,7 +138,11 @@ test "any link opens the puzzle that it names, or else says aloud that it can't 
   for storm in bad_storms.list() + good_storms.list() {
     before = tab.stored(:local, "diary")
     tab.visit("/?storm={storm}&{night}")
-    heard = tab.texts(css("[aria-live], [role=alert], [role=status]")).join(" ")
+
+    // What's in a live region when it first appears isn't read out.
+    expect not tab.is_visible(broken)
+    wait(500ms)
+    heard = tab.texts(css("[aria-live]")).join(" ")
     expect tab.address() == "/"
     if night == "night=monday" and good_storms.has(storm) {
       expect not heard.contains(broken) and copied_link(tab).ends_with("/?{night}&storm={storm}")
@@ -145,6 +151,17 @@ test "any link opens the puzzle that it names, or else says aloud that it can't 
       expect tab.texts(css("h2")) == ["Junior House"] and tally(tab)[2] == "12:01"
     }
   }
+}
+
+test "the message stays until it's dismissed, and keeps off the house on a sideways phone" {
+  set_time_limit(120s)
+  tab = open_game("/?storm=12")
+  tab.resize(568, 320)
+  wait(12s)
+  expect not tab.bounding_box(css(".toast")).overlaps(tab.bounding_box(css("#scene")))
+  tab.click("Dismiss")
+  wait(500ms)
+  expect not tab.is_visible(broken)
 }
 
 test "opening a friend's link doesn't cost a half-played night" {
