@@ -1,7 +1,9 @@
 import test_tabs { BrowserTab, css, wait }
 import ./helpers { chalk, choose_night, open_game, ribbon, screens, swing }
-import ./rules/helpers as rule_helpers { windows_of }
+import ./rules/helpers as rule_helpers { every_storm, windows_of }
 import ./rules/houses { Night }
+import ./rules/ribbon as ribbons { Level }
+import ./rules/subset { Subset, ways }
 import ./words
 
 with test_tabs
@@ -82,6 +84,68 @@ test "no label is covered or cut off, in any house on any screen" {
   tab.click(css(".knock button"))
   expect tab.count(css(".name small")) == house.bedrooms.size
   expect_every_label_clear(tab)
+}
+
+// Enough storms and settings of the doors to show this level at every hook that can have it.
+fn ways_to_show(night: Night, level: Level) -> List<(Int, Subset)> {
+  house = night.plan()
+  var found = List<(Int, Subset)>(), hooks = Set<Int>(), seen = Set<Subset>()
+  for index, windows in every_storm(night) {
+    if seen.has(windows) { continue }
+    seen.add(windows)
+    for bits in reverse 0..ways(house.doors.size) {
+      before = hooks.size
+      for hook, reading in ribbons.survey(house, windows, Subset { bits }) {
+        if reading.level == level { hooks.add(hook) }
+      }
+
+      if hooks.size > before { found.push((index + 1, Subset { bits })) }
+      if hooks.size == house.hooks.size { return found }
+    }
+  }
+
+  found
+}
+
+test "the two wide signs cover no label, at any hook that can show them" {
+  set_time_limit(300s)
+  (night, level) = (Night.all[each(0..7)], each(Level.faint, Level.gale))
+  house = night.plan()
+  for (storm, doors) in ways_to_show(night, level) {
+    tab = open_game("/?night={night.name}&storm={storm}", browser: "{storm} {doors.bits}")
+
+    // The doors still work after the knock, when every name has grown by its fate.
+    windows = windows_of(night, storm)
+    for bedroom in 0..house.bedrooms.size {
+      if not windows.has(bedroom) { chalk(tab, words.sleeper(bedroom)) }
+    }
+
+    tab.click(css(".knock button"))
+    for door in 0..house.doors.size {
+      if not doors.has(door) { swing(tab, door + 1) }
+    }
+
+    // A tag in pencil is narrower, so the hooks with this level get their ribbons last.
+    shown = ribbons.survey(house, windows, doors)
+    hooks = List.filled_by(shown.size, hook => hook).sorted_by(hook => shown[hook].level == level)
+    for hook in hooks { ribbon(tab, words.hook(hook)) }
+    expect tab.count(css(".notebook .{level.name}")) > 0
+    expect_every_label_clear(tab)
+    tab.close()
+  }
+}
+
+test "School House's tags count down from a gale to a trickle, and cover no label" {
+  set_time_limit(120s)
+  tab = open_game("/?night=sunday&storm=77")
+  for hook in ["A", "C"] { ribbon(tab, hook) }
+  for (door, signs) in [(none, "2 3+"), (some(1), "1 2"), (some(8), "¼ ¼")] {
+    tab.resize(568, 320)
+    wait(250ms)
+    if door is some(number) { swing(tab, number) }
+    expect tab.texts(css(".tag > [aria-hidden]")).join(" ") == signs
+    expect_every_label_clear(tab)
+  }
 }
 
 test "on a phone held sideways, the house stays in view from the first ribbon to the knock" {

@@ -96,13 +96,17 @@ button, button:hover { background: none }
 .tag.beside.leftward { left: auto; right: calc(50% + 1.9em) }
 .tag.pencil { background: #232a45; color: #c5cde4; font-style: italic; font-weight: 400 }
 
-/* A short tag has the notebook's number for its level, and is tucked against its hook. */
+/* A short tag has the notebook's sign for its level, and is tucked against its hook. */
 .cramped .tag { justify-content: center; gap: 0; min-width: 1.2em; height: 1.2em; padding: 0 0.2em }
 .cramped .tag:not(.beside) { top: 0.9em }
 .cramped .tag.beside { left: 0.9em }
 .cramped .tag.beside.leftward { left: auto; right: 0.9em }
 
 .arrow { display: inline-flex; rotate: calc(var(--heading) + var(--north, 0deg)) }
+
+/* Where a sign follows it, an arrow gives up its icon's blank edges to make room for "3+". */
+.cramped .arrow, :global(.level) .arrow { margin-inline: -0.18em -0.12em }
+
 .arrow :global(svg) { width: 1.1em; height: 1.1em; stroke-width: 3 }
 .to-north { --heading: 0deg }
 .to-east { --heading: 90deg }

@@ -123,7 +123,7 @@ view Hook(hook: Int, camera: Camera) {
         >
           <Arrow reading={reading}/>
           <span aria-hidden="true">
-            if is_cramped(camera) { "{Int(reading.level)}" } else { {reading.level.label} }
+            if is_cramped(camera) { {reading.level.sign} } else { {reading.level.label} }
           </span>
           <span class="sr-only">"{words.hook(hook)}: {words.reading(reading)}"</span>
         </p>

@@ -147,12 +147,26 @@ test "on a phone, a reading doesn't hide a sleeper's name" {
   for name in tab.bounding_boxes(css(".name")) { expect not tag.overlaps(name) }
 }
 
-test "a tag names its level where there's room, and otherwise gives the notebook's number" {
+test "a tag names its level where there's room, and otherwise gives the notebook's sign" {
   tab = open_game(basils_night)
   ribbon(tab, "A")
   expect tab.texts(css(".tag > [aria-hidden]")) == ["Steady"]
   tab.resize(568, 320)
   wait(500ms)
-  expect tab.texts(css(".tag > [aria-hidden]")) == ["2"] and tab.count(css(".tag .to-west")) == 1
+  expect tab.texts(css(".tag > [aria-hidden]")) == ["1"] and tab.count(css(".tag .to-west")) == 1
   expect readings(tab) == ["A: Steady, blowing west"]
+}
+
+test "on a phone, tags and notes count the windows, and so does a tag in pencil" {
+  set_time_limit(120s)
+  tab = open_game("/?night=wednesday&storm=5")
+  tab.resize(360, 740)
+  wait(500ms)
+  swing(tab, 5)
+  for hook in ["A", "B"] { ribbon(tab, hook) }
+  expect readings(tab) == ["A: Strong, blowing east", "B: Steady, blowing west"]
+  expect tab.texts(css(".tag > .arrow + [aria-hidden]")) == ["2", "1"]
+  expect tab.texts(css(".notebook .level:has(.arrow)")) == ["2", "1"]
+  ribbon(tab, "A")
+  expect tab.texts(css(".pencil > .arrow + [aria-hidden]")) == ["2"]
 }

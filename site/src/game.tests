@@ -273,5 +273,5 @@ test "a diary that the first release saved still reads back as the same night" {
   tab.reload()
   expect tab.texts(css(".outcome h3, .outcome li")) == ["A perfect round", "Found: Ada and Greta"]
   expect tally(tab) == ["2", "1", "12:04"]
-  expect tab.texts(css(".notebook tr:has(.level)")) == ["1 · 2 ·", "none · 4 ·"]
+  expect tab.texts(css(".notebook tr:has(.level)")) == ["1 · 1 ·", "none · 3+ ·"]
 }

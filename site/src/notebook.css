@@ -3,11 +3,12 @@ p, dd, .unread { margin: 0; color: var(--dim); font-size: 0.8rem }
 
 .notebook :global(tr) { --row-background: var(--night) }
 .notebook :global(th) { background: var(--night) }
-.notebook :global(:is(th, td)) { min-width: 0; height: 1.9rem; border-color: var(--trim); padding: 0.25rem 0.2rem; text-align: center }
+.notebook :global(:is(th, td)) { min-width: 0; height: 1.9rem; border-color: var(--trim); padding: 0.25rem 0.08rem; text-align: center }
 .notebook :global(tr:has(.current)) { --row-background: #222b50 }
 .current { color: var(--lamp); font-weight: 700 }
 
 .key { display: grid; grid-template-columns: auto 1fr; align-items: center; gap: 0.15rem 0.75rem; margin: 0 }
+.key .level { min-width: 1.5rem }
 dt { display: flex; align-items: center; gap: 0.5rem; color: inherit }
 
 .level {

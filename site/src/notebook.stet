@@ -65,7 +65,7 @@ view Entry(setting: Setting, hook: Size?) {
     some(index) => {
       if game.tonight.noted(@doors, index) is some(reading) {
         <span class="level {reading.level.name}" role="img" aria-label={words.reading(reading)}>
-          <Arrow reading={reading}/>"{Int(reading.level)}"
+          <Arrow reading={reading}/>{reading.level.sign}
         </span>
       } else {
         <span class="unread" role="img" aria-label="Not read">"·"</span>
@@ -79,7 +79,7 @@ pub view Key() {
     <h3>"Reading a ribbon"</h3>
     <dl class="key">
       for level in Level.all {
-        <dt><span class="level {level.name}">"{Int(level)}"</span>{level.label}</dt>
+        <dt><span class="level {level.name}">{level.sign}</span>{level.label}</dt>
         <dd>{level.meaning}</dd>
       }
     </dl>

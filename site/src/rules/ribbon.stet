@@ -3,12 +3,13 @@ import ./air { Draft, one_window }
 import ./plan { Link, Plan }
 import ./subset { Subset }
 
-pub table Level | label: Str | meaning: Str {
-  still         | "Still"    | "next to no air"
-  faint         | "Faint"    | "a trickle, or a small share"
-  steady        | "Steady"   | "about one window’s worth"
-  strong        | "Strong"   | "about two windows"
-  gale          | "Gale"     | "three or more, or porch to porch"
+// A level's sign counts windows' worth of air.
+pub table Level | label: Str | sign: Str | meaning: Str {
+  still         | "Still"    | "0"       | "next to no air"
+  faint         | "Faint"    | "¼"       | "a trickle, or a small share"
+  steady        | "Steady"   | "1"       | "about one window’s worth"
+  strong        | "Strong"   | "2"       | "about two windows"
+  gale          | "Gale"     | "3+"      | "three or more, or porch to porch"
 }
 
 pub type Heading = north | east | south | west
