@@ -29,8 +29,6 @@ pub fn any_test_can_be_noted(take game: Round, doors: Subset, hook: Int) -> Bool
   claim result
 
   for door in 0..game.house.doors.size {
-    invariant identical(game.house, (old game).house)
-
     // A swing moves no other door, so those that have been set stay set.
     invariant every done in 0..door { game.doors.has(done) == doors.has(done) }
 
