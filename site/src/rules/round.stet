@@ -55,6 +55,7 @@ pub type Round {
         and cat.tells_apart(@house, doors, hook, guess, @windows)
     }
   }
+  // The choices that she keeps in mind are never out of date.
   claim if @advice is some(:watch(_, _)) {
     every guess: Subset {
       @possible.has(guess) == cat.fits(@house, @night.open_windows, @notes, guess)
