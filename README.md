@@ -10,6 +10,22 @@ There are seven nights, each in another house. You earn a star for finding every
 
 The cat advises a test, or names the sleepers if your notes already settle it. She drops a test on the move that makes it stale, which is when every choice of windows that fits the notebook would give it the same reading. That costs nothing and gives no minutes back, and she says no more until she's asked again.
 
+**What if?** is a switch by Knock. It's off on a first visit, and the browser remembers it across nights, reloads and tabs. It's free and isn't a move, so it changes no clock, note, advice, star, saved night or link. While it's on, the page imagines that just the chalked bedrooms have their windows open, however many that is. A note *clashes* if its hook, under its own doors, would then show another level or direction.
+
+- The picture shows the imagined air in yellow chalk, with a thicker arrow for each level and none where it's Still. Ribbons and their tags stay real.
+- The notebook gets a What if row, with every hook's imagined reading for the doors as they stand, and each clashing note is crossed. The row's readings aren't notes, and the cat never uses them.
+- A line says how many notes the chalk fits, which is the oldest that clashes, and whether the count is wrong. Of notes made together, the older ribbon's comes first. It never says which other choices fit, or how many.
+
+At the knock, the switch and all that it shows go. Whether or not it was on, the outcome says the first of these that applies:
+
+1. You were right, and your notes had settled it.
+2. You were right by luck, and this many choices fitted your notes, counting yours.
+3. Your notes had ruled your chalk out, and this is the oldest that clashed.
+4. You chalked too many or too few.
+5. Your notes couldn't tell, and this test would have. It has the fewest shut doors, then the lowest door numbers, compared from the first, and then the first hook.
+
+Only notes made before the knock count, so playing on or reloading never changes those words. Nights that were knocked before there were such words get them too. Luck costs no star.
+
 The browser keeps each night's moves and best stars. Two tabs on the same night show the same attempt, and either can go on with it. The link button copies the address of the very puzzle that you're on. Following such a link replaces any other attempt at that night, and asks first if that's half played.
 
 A link is broken if it has a `night` or a `storm`, but the two don't name a puzzle. The page then opens the latest night, or a fresh Monday, and says so once, in a notice that stays until it's dismissed. A broken link saves nothing.
