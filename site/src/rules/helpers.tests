@@ -35,3 +35,14 @@ pub fn distinct_storms(night: Night) -> List<Storm> {
 
   storms
 }
+
+// Each step swings a door if it's true, and otherwise hangs or takes down a ribbon.
+pub fn wander(night: Night, storm: Storm, steps: [(Bool, u8)]) -> Round {
+  var game = Round(night, storm)
+  (doors, hooks) = (game.house.doors.size, game.house.hooks.size)
+  for (is_door, which) in steps {
+    game.play(if is_door { :swing(Int(which) % doors) } else { :ribbon(Int(which) % hooks) })
+  }
+
+  game
+}
