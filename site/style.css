@@ -12,6 +12,7 @@
   --found: #8fe0a8;
   --dim: #a3afcf;
   --ribbon: #ff8a8a;
+  --chalk: #fdf29a;
 }
 
 body { background: var(--night) }

@@ -7,6 +7,7 @@ import ./rules/diary { Attempt, Diary }
 import ./rules/houses { Night }
 import ./rules/round { Move, Storm }
 import ./rules/verdict { Stars }
+import ./rules/what_if
 
 live saved = storage.slot("diary", Diary(), on.outside_change: catch_up())
 
@@ -20,6 +21,19 @@ tested claim @tonight == @attempt.replay()
 
 // The picture starts afresh whenever this changes.
 pub var rounds_begun = 0
+
+// The switch is kept apart from the diary, since it's no move.
+live what_if_switch = storage.slot("what_if", false)
+pub live is_what_if_on = @what_if_switch.value
+
+// All that What if shows comes from here.
+pub live imagined = if @is_what_if_on and not @tonight.has_knocked {
+  some(what_if.imagine(@tonight))
+} else {
+  none
+}
+
+pub fn switch_what_if(is_on: Bool) { @what_if_switch.set(is_on) }
 
 pub fn best(night: Night) -> Stars { @saved.value.best(night) }
 

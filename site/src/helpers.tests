@@ -21,6 +21,7 @@ pub fn choose_night(tab: BrowserTab, day: Str) { tab.click(css("[role=tab]:has([
 pub fn swing(tab: BrowserTab, door: Int) { tab.click("Door {door} open") }
 pub fn ribbon(tab: BrowserTab, hook: Str) { tab.click("Ribbon on hook {hook}") }
 pub fn chalk(tab: BrowserTab, sleeper: Str) { tab.click("Chalk {sleeper}’s room") }
+pub fn flip_what_if(tab: BrowserTab) { tab.click("What if?") }
 pub fn readings(tab: BrowserTab) -> List<Text> { tab.texts(css(".tag:not(.pencil) .sr-only")) }
 
 // The open windows, the spare ribbons and the time.

@@ -17,7 +17,7 @@ dd { margin: 0; font: 1.5rem var(--font-heading); font-variant-numeric: lining-n
 
 /* On a phone, what's needed during play comes straight after the picture. */
 @media (max-width: 52rem), (max-height: 30rem) and (orientation: landscape) {
-  .tally, aside > :global(:is(.knock, .hint, .outcome)) { order: -1 }
+  .tally, aside > :global(:is(.knock, .what-if, .hint, .outcome)) { order: -1 }
   .lesson.unread { order: -2; font-size: 0.9rem }
   .tally div { padding-block: 0.25rem }
   dd { font-size: 1.2rem }

@@ -4,6 +4,7 @@ import ./hint { Hint }
 import ./notebook { Key, Notebook }
 import ./outcome { Knock, Outcome }
 import ./rules/houses { Night }
+import ./what_if_switch { WhatIf }
 import ./words
 
 table lesson(night: Night) -> Str {
@@ -30,6 +31,7 @@ pub view Panel() {
       <Outcome/>
     } else {
       <Knock/>
+      <WhatIf/>
       <Hint/>
     }
     <Notebook key={game.rounds_begun}/>

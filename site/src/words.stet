@@ -1,5 +1,8 @@
 // What the page calls things. Doors have numbers, hooks have letters and bedrooms have sleepers.
+import ./rules/plan { Plan }
 import ./rules/ribbon { Reading }
+import ./rules/round { Round }
+import ./rules/what_if { Clash }
 
 const sleepers = [
   "Ada", "Basil", "Cleo", "Dev", "Edie", "Finn", "Greta", "Hugo", "Ivy", "Jun", "Kofi", "Lena",
@@ -26,4 +29,24 @@ pub fn reading(shown: Reading) -> Text {
   "{shown.level.label}, blowing {heading.name}"
 }
 
+fn doors(numbers: [Int]) -> Text {
+  if numbers.is_empty() { return "no door" }
+  noun = if numbers.size == 1 { "door" } else { "doors" }
+  "{noun} {listed(numbers.map(index => door(index)))}"
+}
+
+fn would_read(house: Plan, found: Clash) -> Text {
+  shut = doors(round.every_door(house).differences(found.note.doors).members())
+  "With {shut} shut, hook {hook(found.note.hook)} would read {reading(found.imagined)}."
+}
+
+pub fn clash(house: Plan, found: Clash) -> Text {
+  "{would_read(house, found)} You noted {reading(found.note.reading)}."
+}
+
+pub fn miscount(tonight: Round) -> Text {
+  "You chalked {tonight.suspects.count()}, not {tonight.night.open_windows}."
+}
+
+expect doors([]) == "no door" and doors([0]) == "door 1" and doors([0, 1, 7]) == "doors 1, 2 and 8"
 expect [0, 9, 60, 725].map(minutes => clock(minutes)) == ["12:00", "12:09", "1:00", "12:05"]

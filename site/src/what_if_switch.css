@@ -1,0 +1,10 @@
+.what-if { display: grid }
+label { justify-content: center; min-height: 2rem; cursor: pointer }
+
+p {
+  margin-top: 0.3rem;
+  padding: 0.5rem 0.75rem;
+  border: 1px dashed var(--chalk);
+  border-radius: 0.6rem;
+  color: var(--chalk);
+}
