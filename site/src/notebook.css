@@ -29,3 +29,20 @@ dt { display: flex; align-items: center; gap: 0.5rem; color: inherit }
 .steady { background: #b23a55; color: white }
 .strong { background: #ff8a8a; color: #38090f }
 .gale { background: #ffe3d6; color: #38090f }
+
+.what-if-label { color: var(--chalk); font-style: italic }
+.imagined { outline: 1px dashed; outline-offset: -1px; color: var(--chalk) }
+
+/* A clash has a cross on its corner, which takes up no room, so marking one moves nothing. */
+.clash { position: relative; outline: 2px solid var(--chalk) }
+
+.clash::after {
+  content: "×";
+  position: absolute;
+  inset: -0.4rem -0.2rem auto auto;
+  width: 0.7rem;
+  border-radius: 50%;
+  background: var(--chalk);
+  color: var(--night);
+  font: 700 0.8rem/0.7rem var(--font-sans);
+}

@@ -8,8 +8,13 @@ import ./rules/round { Round }
 import ./rules/subset { Subset, ways }
 import ./words
 
-pub data Setting { open_doors: u32, shut_doors: Text }
+// The What if row has no doors of its own, since it follows those that stand.
+pub data Setting { open_doors: u32?, shut_doors: Text }
 pub Setting is fields.Fields
+
+// The doors and the hook of each note that clashes with the chalk.
+live clashing =
+  Set.of((game.imagined?.clashes else []).map(clash => (clash.note.doors, clash.note.hook)))
 
 // The newest comes first.
 fn settings_tried(tonight: Round) -> List<Setting> {
@@ -35,12 +40,20 @@ fn columns_for(hooks: [Text]) -> List<Column> {
 pub view Notebook() {
   live hooks = List.filled_by(game.house.hooks.size, hook => words.hook(hook))
 
-  // One page holds every setting of the doors.
+  live what_if_row: List<Setting> = if game.imagined is none {
+    []
+  } else {
+    [Setting { open_doors: none, shut_doors: "What if" }]
+  }
+
+  live rows = @what_if_row + settings_tried(game.tonight)
+
+  // One page holds the What if row and every setting of the doors.
   live table = data_table.table(
-    settings_tried(game.tonight),
+    @rows,
     setting => setting.shut_doors,
     columns_for(@hooks),
-    query: data_table.Query { page_size: ways(game.house.doors.size) },
+    query: data_table.Query { page_size: 1 + ways(game.house.doors.size) },
   )
 
   <section class="notebook">
@@ -49,27 +62,50 @@ pub view Notebook() {
       <p>
         "Hang a ribbon, and its readings will be noted here. Each door you swing or ribbon you hang takes a minute."
       </p>
-    } else {
+    }
+    if not @rows.is_empty() {
       <data_table.Table table={@table} label="Readings" cards={false} style.max-height="14rem">
-        view cell(setting, field) { <Entry setting={setting} hook={@hooks.find(field)}/> }
+        view cell(setting, field) {
+          if setting.open_doors is some(bits) {
+            <Entry doors={Subset { bits }} label={setting.shut_doors} hook={@hooks.find(field)}/>
+          } else {
+            <ImaginedEntry label={setting.shut_doors} hook={@hooks.find(field)}/>
+          }
+        }
       </data_table.Table>
     }
   </section>
 }
 
-view Entry(setting: Setting, hook: Size?) {
-  live doors = Subset { bits: setting.open_doors }
-
+view Entry(doors: Subset, label: Str, hook: Size?) {
   match hook {
-    none => <span class.current={@doors == game.tonight.doors}>{setting.shut_doors}</span>
+    none => <span class.current={doors == game.tonight.doors}>{label}</span>
     some(index) => {
-      if game.tonight.noted(@doors, index) is some(reading) {
-        <span class="level {reading.level.name}" role="img" aria-label={words.reading(reading)}>
+      if game.tonight.noted(doors, index) is some(reading) {
+        clashes = @clashing.has((doors, index))
+        <span
+          class="level {reading.level.name}"
+          class.clash={clashes}
+          role="img"
+          aria-label="{words.reading(reading)}{if clashes { ", clashes with your chalk" } else { "" }}"
+        >
           <Arrow reading={reading}/>{reading.level.sign}
         </span>
       } else {
         <span class="unread" role="img" aria-label="Not read">"·"</span>
       }
+    }
+  }
+}
+
+view ImaginedEntry(label: Str, hook: Size?) {
+  match hook {
+    none => <span class="what-if-label">{label}</span>
+    some(index) => {
+      reading = game.imagined?.readings.get(index) else return
+      <span class="level imagined" role="img" aria-label={words.reading(reading)}>
+        <Arrow reading={reading}/>{reading.level.sign}
+      </span>
     }
   }
 }

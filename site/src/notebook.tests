@@ -1,5 +1,5 @@
-import test_tabs { css, wait }
-import ./helpers { choose_night, open_game, readings, ribbon, swing }
+import test_tabs { BrowserTab, css, wait }
+import ./helpers { chalk, choose_night, flip_what_if, open_game, readings, ribbon, swing }
 import ./rules/helpers as rule_helpers { windows_of }
 import ./rules/houses { Night }
 import ./rules/ribbon as ribbons
@@ -67,7 +67,73 @@ test "a notebook that's full of gales fits the narrowest upright phone" {
   tab.resize(320, 450)
   wait(250ms)
   page = tab.bounding_box(css(".notebook"))
-  for box in tab.bounding_boxes(css(".notebook .level")) {
-    expect box.x + box.width <= page.x + page.width
+  for _ in 0..2 {
+    for box in tab.bounding_boxes(css(".notebook .level")) {
+      expect box.x + box.width <= page.x + page.width
+    }
+
+    flip_what_if(tab)
   }
+}
+
+// What a screen reader hears of the What if row, from hook A on.
+fn what_if_row(tab: BrowserTab) -> List<Text> {
+  List.filled_by(tab.count(css(".imagined")), hook => {
+    tab.name_of(css("tr:has(.what-if-label) > :nth-child({hook + 2}) .imagined"))
+  })
+}
+
+test "the What if row follows the chalk and the doors, and only a note that clashes is marked" {
+  set_time_limit(120s)
+  tab = open_game("/?night=monday&storm=1")
+  flip_what_if(tab)
+  expect tab.texts(css(".notebook tr:has(.level)")) == ["What if 0 0"]
+  ribbon(tab, "A")
+  swing(tab, 1)
+  chalk(tab, "Basil")
+  expect what_if_row(tab) == ["Still", "Still"] and readings(tab) == ["A: Steady, blowing west"]
+  expect tab.count(css(".clash")) == 1
+  expect tab.name_of(css("tr:has(.current) .clash"))
+    == "Steady, blowing west, clashes with your chalk"
+  swing(tab, 1)
+  expect what_if_row(tab) == ["Steady, blowing west", "Still"] and tab.count(css(".clash")) == 1
+  swing(tab, 1)
+  for sleeper in ["Basil", "Ada"] { chalk(tab, sleeper) }
+  expect what_if_row(tab) == ["Steady, blowing west", "Still"] and tab.count(css(".clash")) == 0
+  expect tab.texts(css(".notebook tr:has(.level)")) == ["What if 1 0", "1 1 ·", "none 1 ·"]
+}
+
+test "the row and the marks go when the switch is turned off, and at the knock" {
+  set_time_limit(120s)
+  last_press = each("What if?", "Knock on 2 doors")
+  tab = open_game("/?night=sunday&storm=77")
+  flip_what_if(tab)
+  for hook in ["A", "C"] { ribbon(tab, hook) }
+  for door in [1, 8] { swing(tab, door) }
+  for sleeper in ["Ada", "Cleo"] { chalk(tab, sleeper) }
+  expect tab.count(css(".clash")) == 4
+  expect tab.texts(css("tr:has(.clash) > :first-child")) == ["1 8", "1"]
+  tab.click(last_press)
+  expect tab.count(css(".clash, .imagined, .what-if-label, [aria-label*=clashes]")) == 0
+}
+
+test "the What if row has every hook, whether or not a ribbon has hung there" {
+  set_time_limit(120s)
+  tab = open_game("/?night=sunday&storm=77")
+  flip_what_if(tab)
+  for door in [1, 8] { swing(tab, door) }
+  for sleeper in ["Cleo", "Dev", "Finn", "Lena"] { chalk(tab, sleeper) }
+  expect what_if_row(tab) == [
+    "Faint, blowing east", "Faint, blowing west", "Faint, blowing north", "Steady, blowing north",
+    "Faint, blowing west", "Faint, blowing west",
+  ]
+}
+
+test "the What if row pushes no note out of a full notebook" {
+  set_time_limit(120s)
+  tab = open_game("/?night=monday&storm=1")
+  ribbon(tab, "A")
+  for door in [1, 2, 1, 3, 1, 2, 1] { swing(tab, door) }
+  flip_what_if(tab)
+  expect tab.count(css(".notebook tr:has(.level)")) == 1 + 8
 }

@@ -83,7 +83,7 @@ fn record_of_a_night(flips: Bool) -> List<Text> {
   ] {
     if flips { flip_what_if(tab) }
     tab.click(target)
-    record.append(tally(tab) + tab.texts(css(".hint, .tag, .notebook .level, .outcome")))
+    record.append(tally(tab) + tab.texts(css(".hint, .tag, .level:not(.imagined), .outcome")))
     record.push(tab.stored(:local, "diary") else "")
   }
 
