@@ -1,6 +1,6 @@
 // Until the knock, two storms that have given the same notes have to give the same page.
 import test_tabs { BrowserTab, TestColor, css, wait }
-import ./helpers { chalk, open_game, ribbon, swing }
+import ./helpers { chalk, flip_what_if, open_game, ribbon, swing }
 
 with test_tabs
 
@@ -69,7 +69,9 @@ fn expect_alike(one: Look, other: Look) {
 // Storm 1 opens Ada's window, and storm 3 opens Dev's.
 test "the Lodge looks the same in two storms that have given the same notes" {
   set_time_limit(180s)
+  has_what_if = each(false, true)
   looks = [1, 3].map(storm => look_after_playing("monday", storm, tab => {
+    if has_what_if { flip_what_if(tab) }
     ribbon(tab, "A")
     swing(tab, 3)
   }))
@@ -80,7 +82,9 @@ test "the Lodge looks the same in two storms that have given the same notes" {
 // Storm 8 opens Edie's, Finn's, Greta's and Lena's windows, and storm 16 opens the first four.
 test "School House looks the same in two storms that have given the same notes" {
   set_time_limit(180s)
+  has_what_if = each(false, true)
   looks = [8, 16].map(storm => look_after_playing("sunday", storm, tab => {
+    if has_what_if { flip_what_if(tab) }
     ribbon(tab, "A")
     swing(tab, 1)
     ribbon(tab, "D")

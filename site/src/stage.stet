@@ -58,13 +58,13 @@ fn animate(canvas: HTMLCanvasElement) {
       shown.advance(game.tonight, game.attempt.moves.last(), min(now - last_frame, 250.0) / 1000.0)
     }
 
-    shown.paint(pen, game.tonight, @camera)
+    shown.paint(pen, game.tonight, game.imagined?.drafts else [], @camera)
     last_frame = now
     if is_calm { await next_change() }
   }
 }
 
 fn next_change() {
-  painted = (game.attempt.moves.size, @camera)
-  await until (game.attempt.moves.size, @camera) != painted
+  painted = (game.attempt.moves.size, game.is_what_if_on, @camera)
+  await until (game.attempt.moves.size, game.is_what_if_on, @camera) != painted
 }

@@ -1,5 +1,5 @@
 .what-if { display: grid }
-label { justify-content: center; min-height: 2rem; cursor: pointer }
+label { min-height: 2rem; cursor: pointer }
 
 p {
   margin-top: 0.3rem;

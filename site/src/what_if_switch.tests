@@ -1,6 +1,7 @@
-import test_tabs { BrowserTab, css, wait }
+import test_tabs { BrowserTab, TestColor, css, wait }
 import ./helpers {
-  basils_night, chalk, choose_night, flip_what_if, open_game, ribbon, swing, tally,
+  basils_night, chalk, choose_night, color_near, flip_what_if, open_game, ribbon, screens, swing,
+  tally,
 }
 
 with test_tabs
@@ -107,4 +108,46 @@ test "two tabs share the switch, and it works when nothing can be saved" {
   second.set_storage_full(true)
   flip_what_if(second)
   expect line(second) == ""
+}
+
+// Looks along the side of the Lodge's corridor, as it passes a hook.
+fn has_chalk_by(tab: BrowserTab, hook: Str) -> Bool {
+  scale = tab.bounding_box("Chalk Ada’s room").width / 112.0
+  [-12.0, -4.0, 4.0, 12.0].any(right => {
+    color = color_near(tab, "Ribbon on hook {hook}", right * scale, 23.0 * scale)
+    color == TestColor { r: 253, g: 242, b: 154, a: 255 }
+  })
+}
+
+test "the picture shows the imagined air, and follows the chalk, the doors and the switch" {
+  set_time_limit(120s)
+  is_calm = each(false, true)
+  tab = open_game("/?night=monday&storm=1")
+  tab.set_reduced_motion(is_calm)
+  for (target, hooks) in [
+    ("Chalk Basil’s room", ""), ("What if?", "A"), ("Door 1 open", ""), ("Chalk Ada’s room", "A"),
+    ("Door 1 open", "A"), ("Chalk Dev’s room", "AB"), ("What if?", ""), ("What if?", "AB"),
+    ("Knock on 3 doors", ""),
+  ] {
+    tab.click(target)
+    wait(500ms)
+    expect ["A", "B"].filter(hook => has_chalk_by(tab, hook)).join("") == hooks
+  }
+}
+
+test "on every screen, What if leaves the house where it was, and its line fits" {
+  set_time_limit(120s)
+  tab = open_game("/?night=sunday&storm=77")
+  ribbon(tab, "A")
+  for door in [1, 2, 8] { swing(tab, door) }
+  for (width, height) in screens {
+    tab.resize(width, height)
+    wait(250ms)
+    before = tab.bounding_box(css("#scene"))
+    flip_what_if(tab)
+    (picture, words) = (tab.bounding_box(css("#scene")), tab.bounding_box(css(".what-if p")))
+    expect picture.width == before.width and picture.height == before.height
+    expect not words.overlaps(picture) and not tab.overflows_horizontally(css("html"))
+    flip_what_if(tab)
+  }
 }

@@ -2,7 +2,7 @@
 // changes it.
 import browser
 import math { pi }
-import ../rules/air
+import ../rules/air { Draft }
 import ../rules/round { Move, Round }
 import ../rules/verdict
 import ./bedroom
@@ -12,6 +12,7 @@ import ./figures
 import ./fittings
 import ./flurry { Flurry }
 import ./layout { Camera }
+import ./sketch
 import ./snowflakes
 import ./vector { Area, Vector }
 import ./walker { Walker }
@@ -75,10 +76,11 @@ pub fn Scene.settle(edit self, game: Round, last_move: Move?) {
   @time = 0.0
 }
 
-pub fn Scene.paint(self, pen: Pen, game: Round, camera: Camera) {
+pub fn Scene.paint(self, pen: Pen, game: Round, imagined: [Draft], camera: Camera) {
   blizzard.paint(pen, game.house.wind, camera.in_sight(), @indoors, @time)
   @paint_bedrooms(pen, game, camera)
   snowflakes.paint(pen, @snow.flakes, @time)
+  sketch.paint(pen, game.house, imagined)
   @paint_figures(pen)
   @paint_fittings(pen, game)
 }
