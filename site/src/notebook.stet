@@ -20,7 +20,7 @@ live clashing =
 fn settings_tried(tonight: Round) -> List<Setting> {
   var settings = List<Setting>()
   for open_doors in Set.of(tonight.notes.map(note => note.doors.bits)) {
-    shut = round.every_door(tonight.house).differences(Subset { bits: open_doors }).members()
+    shut = round.shut_doors(tonight.house, Subset { bits: open_doors })
     shut_doors = if shut.is_empty() { "none" } else { shut.map(door => words.door(door)).join(" ") }
     settings.push(Setting { open_doors, shut_doors })
   }

@@ -36,7 +36,7 @@ fn doors(numbers: [Int]) -> Text {
 }
 
 fn would_read(house: Plan, found: Clash) -> Text {
-  shut = doors(round.every_door(house).differences(found.note.doors).members())
+  shut = doors(round.shut_doors(house, found.note.doors))
   "With {shut} shut, hook {hook(found.note.hook)} would read {reading(found.imagined)}."
 }
 

@@ -35,6 +35,8 @@ pub type Round {
   possible: List<Subset> = [],
   pub readonly minutes: Int = 0,
   pub readonly has_knocked: Bool = false,
+  // How many notes there were just before the knock, which may add some of its own.
+  notes_at_knock: Size = 0,
 }
   claim @windows.count() == @night.open_windows and placement.can_be_deduced(@house, @windows)
   claim @windows.bits < ways(@house.bedrooms.size) and @suspects.bits < ways(@house.bedrooms.size)
@@ -45,6 +47,7 @@ pub type Round {
   claim every hook in @ribbons {
     0 <= hook < @house.hooks.size and has_note(@notes, @doors, hook)
   }
+  claim @notes_at_knock <= @notes.size
   claim if @has_knocked { @advice is none }
   // The cat never accuses an innocent sleeper, or overlooks a guilty one.
   claim if @advice is some(:accuse(bedrooms)) { bedrooms == @windows }
@@ -83,6 +86,10 @@ pub fn every_door(house: Plan) -> Subset {
   Subset { bits: ways(house.doors.size) - 1 }
 }
 
+pub fn shut_doors(house: Plan, doors: Subset) -> List<Int> {
+  every_door(house).differences(doors).members()
+}
+
 // The open windows, which are a secret until the knock.
 pub fn Round.revealed(self) -> Subset? {
   claim result == if @has_knocked { some(@answer()) } else { none }
@@ -104,6 +111,14 @@ pub fn Round.noted(self, doors: Subset, hook: Int) -> Reading? {
   }
 
   @notes.first_where(note => note.doors == doors and note.hook == hook)?.reading
+}
+
+// The notes that were made before the knock.
+pub fn Round.evidence(self) -> [Note] {
+  claim if not @has_knocked { result == @notes }
+  claim every note in result { ribbon.explains(@house, @answer(), note) }
+
+  if @has_knocked { @notes[..@notes_at_knock] } else { @notes }
 }
 
 // The next move that this advice calls for, or none if it has been followed.
@@ -184,6 +199,9 @@ pub fn Round.play(edit self, move: Move) {
     @has_knocked and @suspects == old @suspects and @minutes == old @minutes
   }
 
+  // Neither the knock nor anything after it adds to what the player knew when they knocked.
+  claim if @has_knocked { @evidence() == (old self).evidence() }
+
   // Advice that has been paid for stays until the knock, or until the move that makes it stale.
   claim if old @advice is some(advice) {
     @advice == if @has_knocked or is_stale(self, advice) { none } else { some(advice) }
@@ -239,6 +257,7 @@ fn Round.ask_cat(edit self) {
 
 // The caretaker props every door open on the way, so that the whole flow can be seen.
 fn Round.knock(edit self) {
+  if not @has_knocked { @notes_at_knock = @notes.size }
   @has_knocked = true
   @advice = none
   @arrange(every_door(@house), @ribbons)

@@ -1,0 +1,99 @@
+// What the knock teaches: whether the notes were enough, and whether they were read rightly.
+import ./cat
+import ./placement
+import ./plan { Plan }
+import ./ribbon { Note }
+import ./round { Round }
+import ./subset { Subset, ways }
+import ./what_if { Clash }
+
+// An `untested` clash is the one that the player would have got, by a test that they didn't make.
+pub type Hindsight = settled | lucky(choices: Int) | ruled_out(Clash) | miscounted | untested(Clash)
+
+spec fn fitted(game: Round, guess: Subset) -> Bool {
+  cat.fits(game.house, game.night.open_windows, game.evidence(), guess)
+}
+
+spec fn first_clash(game: Round) -> Note? {
+  game.evidence().filter(note => not ribbon.explains(game.house, game.suspects, note)).first()
+}
+
+pub fn look_back(game: Round) -> Hindsight? {
+  spec is_right = game.suspects == game.answer()
+  claim (result is none) == not game.has_knocked
+  claim match result {
+    none => true
+    some(:settled) => is_right
+      and every guess: Subset { fitted(game, guess) == (guess == game.suspects) }
+    some(:lucky(choices)) => is_right and choices >= 2
+    some(:ruled_out(clash)) => {
+      not is_right
+        and first_clash(game) == clash.note
+        and what_if.is_clash(game.house, game.suspects, clash)
+    }
+    some(:miscounted) => {
+      first_clash(game) is none and game.suspects.count() != game.night.open_windows
+    }
+    some(:untested(clash)) => {
+      fitted(game, game.suspects)
+        and ribbon.explains(game.house, game.answer(), clash.note)
+        and what_if.is_clash(game.house, game.suspects, clash)
+        and is_simplest(game.house, game.suspects, game.answer(), clash.note)
+    }
+  }
+
+  windows = try game.revealed()
+  (house, chalk, count) = (game.house, game.suspects, game.night.open_windows)
+  if chalk == windows {
+    choices = cat.possibilities(house, count, game.evidence()).size
+    return if choices == 1 { :settled } else { :lucky(choices) }
+  }
+
+  if what_if.clashes(house, chalk, game.evidence()).first() is some(oldest) {
+    return :ruled_out(oldest)
+  }
+
+  if chalk.count() != count { return :miscounted }
+  :untested(simplest_test(house, chalk, windows))
+}
+
+// The fewest shut doors come first, and then the lowest numbers, compared from the first.
+fn effort(house: Plan, doors: Subset) -> (Int, List<Int>) {
+  shut = round.shut_doors(house, doors)
+  (shut.size, shut)
+}
+
+// No test that comes before this one tells the chalk from the open windows.
+spec fn is_simplest(house: Plan, chalk: Subset, windows: Subset, test: Note) -> Bool {
+  (every hook in 0..test.hook { not cat.tells_apart(house, test.doors, hook, chalk, windows) })
+    and every bits in 0..ways(house.doors.size) {
+      doors = Subset { bits }
+      effort(house, test.doors) <= effort(house, doors)
+        or placement.read_alike(house, windows, chalk, doors)
+    }
+}
+
+fn simplest_test(house: Plan, chalk: Subset, windows: Subset) -> Clash {
+  claim ribbon.explains(house, windows, result.note) and what_if.is_clash(house, chalk, result)
+  claim is_simplest(house, chalk, windows, result.note)
+
+  var best: Clash? = none
+  for bits in reverse 0..ways(house.doors.size) {
+    doors = Subset { bits }
+    if best is some(found) and effort(house, found.note.doors) <= effort(house, doors) { continue }
+    if first_difference(house, chalk, windows, doors) is some(clash) { best = clash }
+  }
+
+  best else panic("the open windows can be told from any other choice of as many")
+}
+
+fn first_difference(house: Plan, chalk: Subset, windows: Subset, doors: Subset) -> Clash? {
+  (imagined, real) = (ribbon.survey(house, chalk, doors), ribbon.survey(house, windows, doors))
+  for hook, reading in real {
+    if imagined[hook] != reading {
+      return Clash { note: Note { doors, hook, reading }, imagined: imagined[hook] }
+    }
+  }
+
+  none
+}

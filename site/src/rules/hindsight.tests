@@ -1,0 +1,97 @@
+import ./helpers { wander, windows_of }
+import ./houses { Night }
+import ./round { Move, Storm }
+
+// Every list of this many doors, from `first` on, in the order that a dictionary would have them.
+fn door_lists(size: Int, first: Int, doors: Int) -> List<List<Int>> {
+  if size == 0 { return [[]] }
+  var lists = List<List<Int>>()
+  for door in first..doors {
+    for rest in door_lists(size - 1, door + 1, doors) { lists.push([door].list() + rest) }
+  }
+
+  lists
+}
+
+fn clash_with(house: Plan, chalk: Subset, note: Note) -> Clash? {
+  imagined = ribbon.survey(house, chalk, note.doors)[note.hook]
+  if imagined == note.reading { none } else { Clash { note, imagined } }
+}
+
+// The five cases, done slowly, from a round that's about to be knocked.
+fn slow_model(game: Round, windows: Subset) -> Hindsight {
+  (house, chalk, count) = (game.house, game.suspects, game.night.open_windows)
+  if chalk == windows {
+    others = cat.possibilities(house, count, game.notes).count(choice => choice != chalk)
+    return if others == 0 { :settled } else { :lucky(others + 1) }
+  }
+
+  for note in game.notes {
+    if clash_with(house, chalk, note) is some(clash) { return :ruled_out(clash) }
+  }
+
+  if chalk.count() != count { return :miscounted }
+  for size in 0..=house.doors.size {
+    for shut in door_lists(size, 0, house.doors.size) {
+      doors = round.every_door(house).differences(Subset.of(shut))
+      for hook, reading in ribbon.survey(house, windows, doors) {
+        if clash_with(house, chalk, Note { doors, hook, reading }) is some(clash) {
+          return :untested(clash)
+        }
+      }
+    }
+  }
+
+  panic("no test tells them apart")
+}
+
+type Guess = right | fitting(u16) | wild(u16)
+
+test "hindsight agrees with a slow model, and no move after the knock changes it" (
+  night: Night,
+  storm: Storm,
+  steps: List<(Bool, u8)>,
+  guess: Guess,
+  later: List<(Bool, u8)>,
+) {
+  set_time_limit(120s)
+  var game = wander(night, storm, steps)
+  (house, windows) = (game.house, windows_of(night, storm))
+  chalk = match guess {
+    :right => windows
+    :fitting(which) => {
+      possible = cat.possibilities(house, night.open_windows, game.notes)
+      possible[Int(which) % possible.size]
+    }
+    :wild(bits) => Subset { bits: 1 + u32(bits) % (ways(house.bedrooms.size) - 1) }
+  }
+
+  for bedroom in chalk.members() { game.play(:chalk(bedroom)) }
+  expect look_back(game) is none
+  expected = slow_model(game, windows)
+  game.play(:knock)
+  expect look_back(game) == expected
+  for (is_door, which) in later {
+    game.play(if is_door { :swing(Int(which) % 8) } else { :ribbon(Int(which) % 6) })
+  }
+
+  for move in [Move.chalk(0), Move.ask_cat, Move.knock] { game.play(move) }
+  expect look_back(game) == expected
+}
+
+test "with no notes, every wrong choice gets the slow model's test" {
+  set_time_limit(120s)
+  night = Night.all[each(0..7)]
+  (fresh, windows) = (Round(night, 77), windows_of(night, 77))
+  for chalk in placement.all_choices(fresh.house, night.open_windows) {
+    var game = copy fresh
+    for bedroom in chalk.members() { game.play(:chalk(bedroom)) }
+    expected = slow_model(game, windows)
+    game.play(:knock)
+    expect look_back(game) == expected
+  }
+}
+
+// Doors 1 and 8 come before doors 2 and 3, though their bits make a larger number.
+expect effort(Night.sunday.plan(), Subset { bits: 0b0111_1110 })
+  < effort(Night.sunday.plan(), Subset { bits: 0b1111_1001 })
