@@ -16,6 +16,7 @@ p { color: var(--dim); font-size: 0.8rem }
 
 .outcome h3 { font: 1.35rem var(--font-heading); letter-spacing: 0; text-transform: none; color: white }
 .outcome .stars { font-size: 1.7rem }
+.hindsight { color: inherit; font-size: inherit }
 .row { justify-content: center }
 .row button:not(.primary) { background: var(--trim) }
 ul { margin: 0; padding: 0; list-style: none }

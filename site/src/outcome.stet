@@ -1,7 +1,9 @@
 // The knock, and what came of it.
 import icons { Icon }
 import ./game
+import ./rules/hindsight { Hindsight }
 import ./rules/houses { Night }
+import ./rules/round { Round }
 import ./rules/verdict { Fate, Stars }
 import ./words
 
@@ -61,6 +63,7 @@ pub view Outcome() {
         <li><b class="is-{fate.name}">"{caption(fate)}: "</b>{words.sleepers_in(bedrooms)}</li>
       }
     </ul>
+    <LookBack key={game.rounds_begun}/>
     <div class="row">
       if game.tonight.night.next() is some(next) {
         <button class.primary={@stars >= 2} on.click={move_on(event, next)}>
@@ -73,6 +76,28 @@ pub view Outcome() {
     </div>
     <p>"The doors still work. Try them, and watch the snow."</p>
   </section>
+}
+
+view LookBack() {
+  // No later move can change this, so it's worked out just once.
+  var lesson = hindsight.look_back(game.tonight)
+
+  if @lesson is some(lesson) {
+    <p class="hindsight">{put_in_words(game.tonight, lesson)}</p>
+  }
+}
+
+fn put_in_words(tonight: Round, lesson: Hindsight) -> Text {
+  match lesson {
+    :settled => "Your notes had settled it."
+    :lucky(choices) => "A lucky knock: {choices} choices fitted your notes."
+    :ruled_out(clash) => "Your notes had ruled that out. {words.clash(tonight.house, clash)}"
+    :miscounted => words.miscount(tonight)
+    :untested(clash) => {
+      real = words.reading(clash.note.reading)
+      "Your notes couldn't tell. {words.would_read(tonight.house, clash)} It really reads {real}."
+    }
+  }
 }
 
 fn move_on(click: PointerEvent, night: Night) {

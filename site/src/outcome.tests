@@ -1,5 +1,8 @@
 import test_tabs { BrowserTab, css, wait }
-import ./helpers { basils_night, chalk, choose_night, color_near, open_game, screens, swing, tally }
+import ./helpers {
+  basils_night, chalk, choose_night, color_near, flip_what_if, open_game, ribbon, screens, swing,
+  tally,
+}
 
 with test_tabs
 
@@ -146,4 +149,125 @@ test "on any screen, the whole flow is in view after the knock, and on coming ba
   tab.visit("/")
   wait(500ms)
   expect shows_whole_picture(tab, height)
+}
+
+// The stars, and what the outcome says of the notes.
+fn hindsight(tab: BrowserTab) -> (Text, Text) {
+  (tab.name_of(css(".outcome .stars")), tab.texts(css(".outcome .hindsight")).join(" | "))
+}
+
+fn knock_on(tab: BrowserTab, sleepers: [Str]) {
+  for sleeper in sleepers { chalk(tab, sleeper) }
+  tab.click(css(".knock button"))
+}
+
+fn open_with_what_if(address: Str, browser: Str = "tab") -> BrowserTab {
+  tab = open_game(address, browser: browser)
+  flip_what_if(tab)
+  tab
+}
+
+test "a right answer that the notes left no doubt of was settled" {
+  tab = open_with_what_if("/?night=monday&storm=1")
+  ribbon(tab, "A")
+  swing(tab, 1)
+  knock_on(tab, ["Ada"])
+  expect hindsight(tab) == ("3 of 3 stars", "Your notes had settled it.")
+}
+
+test "the same notes are lucky in one storm and too few in another, whatever is noted later" {
+  set_time_limit(120s)
+  tabs = [1, 2].map(storm => open_with_what_if("/?night=monday&storm={storm}", browser: "{storm}"))
+  for tab in tabs {
+    ribbon(tab, "A")
+    swing(tab, 2)
+    ribbon(tab, "B")
+    chalk(tab, "Ada")
+    expect tab.is_visible("Your chalk fits 3 of 3 notes.")
+  }
+
+  expect tabs[0].screen() == tabs[1].screen()
+  expected = [
+    ("3 of 3 stars", "A lucky knock: 2 choices fitted your notes."),
+    (
+      "0 of 3 stars",
+      "Your notes couldn't tell. With door 1 shut, hook A would read Steady, blowing west. It really reads Still.",
+    ),
+  ]
+  for index, tab in tabs {
+    tab.click("Knock on 1 door")
+    expect hindsight(tab) == expected[index]
+    ribbon(tab, "A")
+    swing(tab, 1)
+    expect hindsight(tab) == expected[index]
+    tab.reload()
+    expect hindsight(tab) == expected[index]
+  }
+}
+
+test "the note that the knock itself adds doesn't count against the chalk" {
+  tab = open_with_what_if(basils_night)
+  swing(tab, 1)
+  ribbon(tab, "A")
+  knock_on(tab, ["Basil", "Cleo"])
+  expect tab.texts(css(".notebook tr:has(.level)")) == ["none 1 ·", "1 0 ·"]
+  expect hindsight(tab) == ("1 of 3 stars", "You chalked 2, not 1.")
+}
+
+test "a clash is told before a wrong count, even with the switch off" {
+  set_time_limit(120s)
+  tab = open_with_what_if("/?night=sunday&storm=77")
+  for hook in ["A", "C"] { ribbon(tab, hook) }
+  for door in [1, 8] { swing(tab, door) }
+  flip_what_if(tab)
+  knock_on(tab, ["Ada", "Cleo"])
+  expect hindsight(tab).1
+    == "Your notes had ruled that out. With door 1 shut, hook A would read Faint, blowing west. You noted Steady, blowing east."
+}
+
+test "luck costs no star" {
+  set_time_limit(120s)
+  tab = open_with_what_if("/?night=sunday&storm=77")
+  for hook in ["C", "A"] { ribbon(tab, hook) }
+  for door in [1, 8] { swing(tab, door) }
+  knock_on(tab, ["Cleo", "Dev", "Finn", "Lena"])
+  expect hindsight(tab) == ("3 of 3 stars", "A lucky knock: 28 choices fitted your notes.")
+  expect tally(tab)[2] == "12:04"
+}
+
+test "on a phone, with the switch never on, a wrong knock names a test that would have told" {
+  set_time_limit(120s)
+  tab = open_game("/?night=wednesday&storm=5")
+  tab.resize(360, 740)
+  wait(500ms)
+  swing(tab, 5)
+  for hook in ["A", "B"] { ribbon(tab, hook) }
+  knock_on(tab, ["Greta", "Hugo", "Lena"])
+  expect hindsight(tab).1
+    == "Your notes couldn't tell. With door 3 shut, hook A would read Still. It really reads Steady, blowing east."
+  expect not tab.overflows_horizontally(css("html"))
+}
+
+test "a night that was knocked before there was hindsight gets it, and each night keeps its own" {
+  set_time_limit(120s)
+  moves = `[{"swing":4},{"ribbon":0},{"ribbon":1},{"chalk":6},{"chalk":8},{"chalk":11},"knock"]`
+  played = `{"night":"wednesday","storm":5,"moves":` + moves + `}`
+  tab = open_game("/")
+  tab.store(:local, "diary", `{"entries":[{"attempt":` + played + `,"best":3}]}`)
+  tab.reload()
+  wednesday = ("3 of 3 stars", "A lucky knock: 9 choices fitted your notes.")
+  expect hindsight(tab) == wednesday
+  tab.visit(basils_night)
+  knock_on(tab, ["Basil"])
+  expect hindsight(tab).1 == "A lucky knock: 4 choices fitted your notes."
+  choose_night(tab, "Wednesday")
+  expect hindsight(tab) == wednesday
+}
+
+test "a knock in one tab shows its hindsight in another, in place of What if" {
+  set_time_limit(120s)
+  (first, second) = (open_with_what_if(basils_night), open_game(basils_night))
+  knock_on(second, ["Ada", "Basil"])
+  wait(250ms)
+  expect hindsight(first).1 == "You chalked 2, not 1." and not first.is_visible("What if?")
 }

@@ -35,7 +35,7 @@ fn doors(numbers: [Int]) -> Text {
   "{noun} {listed(numbers.map(index => door(index)))}"
 }
 
-fn would_read(house: Plan, found: Clash) -> Text {
+pub fn would_read(house: Plan, found: Clash) -> Text {
   shut = doors(round.shut_doors(house, found.note.doors))
   "With {shut} shut, hook {hook(found.note.hook)} would read {reading(found.imagined)}."
 }
