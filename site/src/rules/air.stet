@@ -15,7 +15,7 @@ pub data Draft { from: Int, to: Int, quota: Int, puffs: Int = 0 }
 
 // The crack under a bedroom door is far narrower than anything else. That makes each open window
 // worth about the same, so a player can count them by the strength of a draft.
-table width(gap: Gap) -> F64 {
+pub table width(gap: Gap) -> F64 {
   :under_door => 1.0
   :archway    => 25.0
   else        => 200.0
@@ -107,7 +107,7 @@ fn set_quotas(house: Plan, windows: Subset, doors: Subset) -> List<Draft> {
   })
 }
 
-fn widths_of(house: Plan, windows: Subset, doors: Subset) -> List<F64> {
+pub fn widths_of(house: Plan, windows: Subset, doors: Subset) -> List<F64> {
   house.links.map(link => if is_open(link.gap, windows, doors) { width(link.gap) } else { 0.0 })
 }
 

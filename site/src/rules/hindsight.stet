@@ -1,5 +1,6 @@
 // What the knock teaches: whether the notes were enough, and whether they were read rightly.
 import ./cat
+import ./estimate { Estimate }
 import ./placement
 import ./plan { Plan }
 import ./ribbon { Note }
@@ -45,7 +46,7 @@ pub fn look_back(game: Round) -> Hindsight? {
   windows = try game.revealed()
   (house, chalk, count) = (game.house, game.suspects, game.night.open_windows)
   if chalk == windows {
-    choices = cat.possibilities(house, count, game.evidence()).size
+    choices = choices_left(house, count, game.evidence()).size
     return if choices == 1 { :settled } else { :lucky(choices) }
   }
 
@@ -55,6 +56,25 @@ pub fn look_back(game: Round) -> Hindsight? {
 
   if chalk.count() != count { return :miscounted }
   :untested(simplest_test(house, chalk, windows))
+}
+
+// The cat's `possibilities`, found quickly. An estimate can only keep a choice, and never drops
+// one, so it's proved that none is missing. That there are none too many is tested.
+fn choices_left(house: Plan, count: Int, notes: [Note]) -> List<Subset> {
+  claim every windows: Subset {
+    result.has(windows) or not cat.fits(house, count, notes, windows)
+  }
+
+  var choices = placement.all_choices(house, count)
+  for doors in Set.of(notes.map(note => note.doors)) {
+    (estimate, made) = (Estimate(house, doors), notes.filter(note => note.doors == doors))
+    choices.retain(windows => {
+      estimate.confirms(house, windows, made)
+        or made.all(note => ribbon.explains(house, windows, note))
+    })
+  }
+
+  choices
 }
 
 // The fewest shut doors come first, and then the lowest numbers, compared from the first.

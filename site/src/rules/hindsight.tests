@@ -95,3 +95,19 @@ test "with no notes, every wrong choice gets the slow model's test" {
 // Doors 1 and 8 come before doors 2 and 3, though their bits make a larger number.
 expect effort(Night.sunday.plan(), Subset { bits: 0b0111_1110 })
   < effort(Night.sunday.plan(), Subset { bits: 0b1111_1001 })
+
+// With both porches open, hook C reads Gale whichever windows are open. With doors 5 and 6 shut,
+// hook E is sealed in with two windy bedrooms, and reads Still.
+test "a hundred notes that rule nothing out leave all of Sunday's choices" {
+  var game = Round(:sunday, 77)
+  for (hook, doors) in [(2, [1, 2, 3, 6, 4, 5]), (4, [0, 1, 2, 3, 6, 7])] {
+    game.play(:ribbon(hook))
+    for step in 1..64 { game.play(:swing(doors[step.trailing_zeros()])) }
+    game.play(:ribbon(hook))
+    if game.doors.has(4) { game.play(:swing(4)) }
+  }
+
+  for bedroom in windows_of(:sunday, 77).members() { game.play(:chalk(bedroom)) }
+  game.play(:knock)
+  expect game.evidence().size == 128 and look_back(game) == :lucky(495)
+}
