@@ -21,6 +21,15 @@ pub view Help(on.close) {
       <li><b>"Chalk"</b>" the bedrooms you suspect, and then "<b>"knock"</b>"."</li>
     </ol>
     <p>
+      "Turn on "
+      <b>"What if?"</b>
+      " to imagine that just the chalked bedrooms have their windows open. Yellow arrows show that air, thicker where it blows harder, and the notebook gets a row of what each hook would read. A note that would have read differently clashes, and is marked with a cross. It’s free, and your ribbons stay real."
+    </p>
+    <p>
+      <b>"After the knock"</b>
+      ", you’re told whether your notes had settled it or you were lucky, which costs no star. If you were wrong, you’re shown the note that ruled your chalk out, that your count was off, or a test that would have told."
+    </p>
+    <p>
       "You earn a star for finding every window, a second if you woke nobody else, and a third if you also knocked by Matron’s round. You never have to guess."
     </p>
     <button class="primary" on.click={on.close()}>"Back to the corridor"</button>
