@@ -5,7 +5,7 @@ import widgets/dialog
 import widgets/toasts
 import ./rules/diary { Attempt, Diary }
 import ./rules/houses { Night }
-import ./rules/round { Move, Storm }
+import ./rules/round { Move, Round, Storm }
 import ./rules/verdict { Stars }
 import ./rules/what_if
 
@@ -33,7 +33,11 @@ pub live imagined = if @is_what_if_on and not @tonight.has_knocked {
   none
 }
 
-pub fn switch_what_if(is_on: Bool) { @what_if_switch.set(is_on) }
+pub fn switch_what_if(is_on: Bool) {
+  claim Round.play never called and Diary.record never called and Diary.start_over never called
+
+  @what_if_switch.set(is_on)
+}
 
 pub fn best(night: Night) -> Stars { @saved.value.best(night) }
 

@@ -36,10 +36,7 @@ pub fn look_back(game: Round) -> Hindsight? {
       first_clash(game) is none and game.suspects.count() != game.night.open_windows
     }
     some(:untested(clash)) => {
-      fitted(game, game.suspects)
-        and ribbon.explains(game.house, game.answer(), clash.note)
-        and what_if.is_clash(game.house, game.suspects, clash)
-        and is_simplest(game.house, game.suspects, game.answer(), clash.note)
+      fitted(game, game.suspects) and is_simplest(game.house, game.suspects, game.answer(), clash)
     }
   }
 
@@ -83,22 +80,35 @@ fn effort(house: Plan, doors: Subset) -> (Int, List<Int>) {
   (shut.size, shut)
 }
 
-// No test that comes before this one tells the chalk from the open windows.
-spec fn is_simplest(house: Plan, chalk: Subset, windows: Subset, test: Note) -> Bool {
-  (every hook in 0..test.hook { not cat.tells_apart(house, test.doors, hook, chalk, windows) })
-    and every bits in 0..ways(house.doors.size) {
-      doors = Subset { bits }
-      effort(house, test.doors) <= effort(house, doors)
-        or placement.read_alike(house, windows, chalk, doors)
+// Under its doors, this is the first hook that tells the chalk from the open windows.
+spec fn is_first_difference(house: Plan, chalk: Subset, windows: Subset, clash: Clash) -> Bool {
+  ribbon.explains(house, windows, clash.note)
+    and what_if.is_clash(house, chalk, clash)
+    and every hook in 0..clash.note.hook {
+      not cat.tells_apart(house, clash.note.doors, hook, chalk, windows)
     }
 }
 
+// This test tells the chalk from the open windows, and none that comes before it does.
+spec fn is_simplest(house: Plan, chalk: Subset, windows: Subset, clash: Clash) -> Bool {
+  is_first_difference(house, chalk, windows, clash) and every bits in 0..ways(house.doors.size) {
+    placement.read_alike(house, windows, chalk, Subset { bits })
+      or effort(house, clash.note.doors) <= effort(house, Subset { bits })
+  }
+}
+
 fn simplest_test(house: Plan, chalk: Subset, windows: Subset) -> Clash {
-  claim ribbon.explains(house, windows, result.note) and what_if.is_clash(house, chalk, result)
-  claim is_simplest(house, chalk, windows, result.note)
+  claim is_simplest(house, chalk, windows, result)
 
   var best: Clash? = none
-  for bits in reverse 0..ways(house.doors.size) {
+  for bits in 0..ways(house.doors.size) {
+    invariant if best is some(clash) { is_first_difference(house, chalk, windows, clash) }
+    invariant every done in 0..bits {
+      placement.read_alike(house, windows, chalk, Subset { bits: done })
+        or (best is some(clash)
+          and effort(house, clash.note.doors) <= effort(house, Subset { bits: done }))
+    }
+
     doors = Subset { bits }
     if best is some(found) and effort(house, found.note.doors) <= effort(house, doors) { continue }
     if first_difference(house, chalk, windows, doors) is some(clash) { best = clash }
@@ -108,6 +118,11 @@ fn simplest_test(house: Plan, chalk: Subset, windows: Subset) -> Clash {
 }
 
 fn first_difference(house: Plan, chalk: Subset, windows: Subset, doors: Subset) -> Clash? {
+  claim match result {
+    none => placement.read_alike(house, windows, chalk, doors)
+    some(clash) => clash.note.doors == doors and is_first_difference(house, chalk, windows, clash)
+  }
+
   (imagined, real) = (ribbon.survey(house, chalk, doors), ribbon.survey(house, windows, doors))
   for hook, reading in real {
     if imagined[hook] != reading {

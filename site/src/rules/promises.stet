@@ -77,3 +77,20 @@ pub fn only_notes_tell_storms_apart(
   prove if one.notes == other.notes { one.advice == other.advice }
   proof_only(one.notes != other.notes or look_alike(one, other))
 }
+
+// What if is the same in two storms that have given the same notes.
+pub fn what_if_keeps_the_secret(one: Round, other: Round) -> Bool {
+  proved require look_alike(one, other)
+  claim result
+
+  what_if.imagine(one) == what_if.imagine(other)
+}
+
+// If the chalked windows were the open ones, each ribbon would show just what was imagined.
+pub fn what_if_tells_the_truth(game: Round, real: Round, hook: Int) -> Bool {
+  proved require identical(real.house, game.house) and real.windows == game.suspects
+  proved require real.doors == game.doors and real.ribbons.has(hook)
+  claim result
+
+  real.noted(real.doors, hook) == what_if.imagine(game).readings[hook]
+}

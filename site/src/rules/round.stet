@@ -6,6 +6,7 @@ import ./placement
 import ./plan { Plan }
 import ./ribbon { Note, Reading }
 import ./subset { Subset, ways }
+import ./what_if
 
 part promises
 
@@ -272,6 +273,9 @@ fn Round.arrange(edit self, doors: Subset, take ribbons: List<Int>) {
   proved require doors.bits < ways(@house.doors.size)
   proved require ribbons.size <= @night.ribbons
   proved require every hook in ribbons { 0 <= hook < @house.hooks.size }
+  claim if old @advice is some(advice) {
+    @advice == if is_stale(self, advice) { none } else { some(advice) }
+  }
 
   var fresh = List<Note>()
   for index, hook in ribbons {
