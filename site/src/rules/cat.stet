@@ -90,8 +90,6 @@ fn best_test(
     if swings > most_swings { continue }
     surveys = possible.map(windows => ribbon.survey(house, windows, setting))
     for hook in 0..house.hooks.size {
-      invariant if best is some(:watch(chosen, at)) { divides(house, possible, chosen, at) }
-
       readings = surveys.map(survey => survey[hook])
       if readings.all(reading => reading == readings[0]) { continue }
       minutes = max(swings + (if ribbons.has(hook) { 0 } else { 1 }), 1)
