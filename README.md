@@ -39,18 +39,21 @@ It's written in Stet, whose pages are experimental. It has only been tried in Ch
 
 ## The rules that it keeps
 
-These are proved, for calls that return. All but the last stop at site/src/rules, and none of them says what the page draws.
+These are proved, for calls that return. All but the last two stop at site/src/rules, and none of them says what the page draws.
 
 - **Air balances.** Exactly as much enters each bedroom, porch and stretch of corridor as leaves it. None passes a shut corridor door or a shut window, comes in on the sheltered side or goes out on the windy side.
 - **Air doesn't stand still where the pressures call for it.** Every way through the house has a gap that carries all that its pressures ask, unless a thousand windows' worth is already blowing. The pressures themselves are only tested, so it's a test that shows that any air moves.
 - **A ribbon shows its own draft.** Its five levels begin at 0, 0.02, 0.4, 1.3 and 2.2 windows' worth. Unless it's still, it points the way that the air crosses the floor plan.
 - **The notebook is true.** Each note is the reading for its hook and its doors, and every hanging ribbon has a note for the doors as they stand. Nothing else is noted, and nothing is rubbed out. So the same door settings always give the same readings. No move changes the house or its windows.
 - **The open windows can always be worked out from the notebook.** The player can get any hook noted under any setting of the doors, and no other choice of as many windows fits all those notes. That each house has such a placement to offer, and that it can be found in time, are only tested.
-- **Only the notes tell two storms apart.** Two storms on one night begin alike, apart from their windows. Under the same moves they keep the same clock, advice and all the rest, for as long as their notes agree. The page is handed the windows only after the knock. Its code could still work them out, from the storm's number or by knocking on a copy of the round, so that it shows nothing of them is only tested.
+- **Only the notes tell two storms apart.** Two storms on one night begin alike, apart from their windows. Under the same moves they keep the same clock, advice, imagined air and all the rest, for as long as their notes agree. The page is handed the windows only after the knock. Its code could still work them out, from the storm's number or by knocking on a copy of the round, so that it shows nothing of them is only tested.
 - **The cat never accuses the wrong sleepers, or sends you on a useless errand.** Whenever she's advising a test, making it would rule out a choice of windows that fits the notebook. A test stays until the move that makes it stale, or the knock, and an accusation stays until the knock. She offers nothing unasked. That she always has advice when she's asked is only tested.
+- **What if tells the truth.** Each imagined reading is what a ribbon would really show if the chalked windows were the open ones. The notes that clash are just those that would then have read otherwise, oldest first, and the right answer never clashes.
+- **The knock's words are fair to the player.** They rest on the notes made before the knock, which no later move changes. "Settled" is said only of a right answer that nothing else fitted, and "lucky" only of a right answer. A wrong one is shown its oldest clash, or else its wrong count, or else the first test that really would have told. That a lucky knock's number is exact, and so that a settled night is never called lucky, is only tested. So is which setting of the doors counts as first.
 - **Each move does and costs what it says.** Swinging a door or hanging a ribbon takes one minute, asking the cat takes two, and all else is free. Before the knock, no note or advice comes free. After it, the chalk and the clock can't change. No more ribbons hang than the night allows.
 - **Stars are earned just as described above,** and there are none before the knock. So only the right answer earns two, and it earns three just when it's in time.
 - **The diary keeps each night's best stars and latest attempt,** and recording one night changes no other. Recording never loses a saved move, and a night is only started over by a tab that has all of its saved moves. Getting the diary to and from the browser's storage is only tested.
+- **Turning What if on or off makes no move,** and neither records nor restarts a night. That a night then goes just the same is only tested.
 - **The page starts a half-played night over only if the player has said yes** to a question. What that question says is only tested.
 
 These are only tested:
@@ -58,26 +61,28 @@ These are only tested:
 - In every state that a night can be in, air blows just when it has a way in and a way out. In a sample of states, each draft is within a ten-thousandth of a window's worth of a second solver's answer. Both take the flow through a gap to be proportional to the difference in pressure, which is simpler than real air.
 - In all 601 puzzles, the cat finds the answer before Matron's round, if her advice costs no time. After the knock, air passes through every open window.
 - From a sample of other notebooks, the cat always has advice.
+- The knock counts choices with the help of a quick estimate. In every state that a night can be in, that agrees with the real readings, or else leaves the choice to them. On a sample of nights, the knock's words agree with a slow model, and stay the same through later moves.
+- In a sample of states, the chalk arrow at each hook has the imagined level and direction. The arrows are painted beneath the labels.
 - A sample of nights with hints, as the first release would have saved them, keep their notebooks, clocks and stars.
 - Each storm opens the windows that it always has. A checksum covers all 9,999 on each night, by a quicker copy of the last step of the choice, which is compared with 51 real rounds a night. One storm a night is also tried in the browser.
 - A placement doesn't rest on two nearly equal drafts that fall on either side of a level's edge.
 - On every night, any sleeper may be a culprit.
-- Nothing on the page shows which windows are open until the knock. At the Lodge and at School House, two storms with the same notes are compared by their text, their elements' classes, styles and labels, and every pixel of a small picture of the house.
+- Nothing on the page shows which windows are open until the knock. At the Lodge and at School House, two storms with the same notes are compared, with What if off and on, by their text, their elements' classes, styles and labels, and every pixel of a small picture of the house.
 - In a sample of storms, flakes reach every bedroom whose window is open, and keep out of the rest.
 - The round on the screen is the one that its saved moves give.
 - Each house is whole on eight screens, from 568 by 320 to 1280 by 720. No label there is covered or cut off, even with ¼ or 3+ at any hook that can show it, and a press on one goes to its own door, hook or bedroom. School House is still whole after the knock.
 - A broken link leaves the diary as it was, and its notice comes into a live region after the page is drawn. No real screen reader has been tried.
 - Reading the floor plans, saving, links, and all else that the page draws and says.
 
-Speed is only measured by hand. On Sunday, with the cat's advice standing, a door or a ribbon took under 30 ms in Chromium.
+Speed is only measured by hand. On Sunday, with the cat's advice standing, a door or a ribbon took under 30 ms in Chromium. With What if on and a hundred notes, chalk or a door took about 20 ms, and the knock at most 0.1 s, even if those notes ruled nothing out. With all 1,536 notes, they took 75 ms and 0.15 s.
 
-These are checked at run time: a round won't start in a house with no fair placement, and a floor plan won't load if a link doesn't lie between two spaces.
+These are checked at run time: a round won't start in a house with no fair placement, a floor plan won't load if a link doesn't lie between two spaces, and the outcome would stop with an error if it found no test to tell wrong chalk from the answer.
 
 ## The code
 
 | In site/src | |
 |-|-|
-| rules/ | The game, with no vars or views. Start at houses.stet for the floor plans, air.stet for the drafts and round.stet for the moves. promises.stet has the proofs that span several moves |
+| rules/ | The game, with no vars or views. Start at houses.stet for the floor plans, air.stet for the drafts and round.stet for the moves. what_if.stet tries the chalk against the notes, and hindsight.stet looks back from the knock. promises.stet has the proofs that span several moves |
 | picture/ | The canvas. scene.stet draws each frame |
 | game.stet | The page's state, and saving it |
 | The rest | The views. controls.stet lays real buttons over the canvas, for keyboards and screen readers |
