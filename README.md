@@ -13,7 +13,7 @@ The cat advises a test, or names the sleepers if your notes already settle it. S
 **What if?** is a switch by Knock. It's off on a first visit, and the browser remembers it across nights, reloads and tabs. It's free and isn't a move, so it changes no clock, note, advice, star, saved night or link. While it's on, the page imagines that just the chalked bedrooms have their windows open, however many that is. A note *clashes* if its hook, under its own doors, would then show another level or direction.
 
 - The picture shows the imagined air in yellow chalk, with a thicker arrow for each level and none where it's Still. Ribbons and their tags stay real.
-- The notebook gets a What if row, with every hook's imagined reading for the doors as they stand, and each clashing note is crossed. The row's readings aren't notes, and the cat never uses them.
+- The notebook gets a What if row, with every hook's imagined reading for the doors shown, and each clashing note is crossed. The row's readings aren't notes, and the cat never uses them.
 - A line says how many notes the chalk fits, which is the oldest that clashes, and whether the count is wrong. Of notes made together, the older ribbon's comes first. It never says which other choices fit, or how many.
 
 At the knock, the switch and all that it shows go. Whether or not it was on, the outcome says the first of these that applies:
@@ -25,6 +25,14 @@ At the knock, the switch and all that it shows go. Whether or not it was on, the
 5. Your notes couldn't tell, and this test would have. It has the fewest shut doors, then the lowest door numbers, compared from the first, and then the first hook.
 
 Only notes made before the knock count, so playing on or reloading never changes those words. Nights that were knocked before there were such words get them too. Luck costs no star.
+
+**Looking back.** Each notebook row's doors are a button, though the What if row has none. Pressing one shows the house with that row's doors, marks the row, and puts a notice by the picture, which scrolls into view if it must. It's free and isn't a move, so it changes no real door, ribbon, clock, note, advice, star, saved night or link.
+
+- Ribbons stay on the hooks where they now hang. They and the tags follow the doors shown, and so do the imagined air, the What if row and the flakes. The What if line, its marks and the cat go by the night as it really is.
+- A ribbon may have no note for the doors shown. Its reading would be a test that nobody paid for, so until the knock it's drawn faded, and its tag says "Not read", or "?" on a small picture. After the knock it shows its real draft, which isn't noted.
+- "Back to now" ends it, and so does the same row again, or the row of the doors as they really stand. Any other row looks back at its own doors.
+- Chalk and the switch leave you looking back. A press on a door or a hook only brings you back to now. Asking the cat or knocking brings you back, and then acts as ever.
+- A reload, another night or storm, or any move but chalk from another tab also ends it. Other tabs don't look back with you.
 
 The browser keeps each night's moves and best stars. Two tabs on the same night show the same attempt, and either can go on with it. The link button copies the address of the very puzzle that you're on. Following such a link replaces any other attempt at that night, and asks first if that's half played.
 
