@@ -28,7 +28,15 @@ main {
 /* Every arrow on the page turns with the picture. */
 main:has(.sideways) { --north: 90deg }
 
-.night { display: grid; grid-template: minmax(0, 1fr) / minmax(0, 1fr) 23rem; gap: 0; margin: 0; padding: 0 }
+/* The notice never moves or shrinks the picture, so a door stays under the finger that pressed it. */
+.night {
+  display: grid;
+  grid-template: "stage panel" minmax(0, 1fr) "stage notice" auto / minmax(0, 1fr) 23rem;
+  gap: 0;
+  margin: 0;
+  padding: 0;
+}
+
 .night > * { margin: 0 }
 
 main > header {
@@ -47,6 +55,7 @@ h1, h2 { font-family: var(--font-heading) }
 h1 { font-size: 1.5rem; font-style: italic; font-weight: 500; color: var(--frost) }
 
 .night > aside {
+  grid-area: panel;
   display: flex;
   flex-direction: column;
   gap: 0.9rem;
@@ -91,7 +100,7 @@ main dialog { border: 1px solid var(--trim); background: var(--panel) }
 
 @media (max-width: 52rem), (max-height: 30rem) and (orientation: landscape) {
   main { height: auto; min-height: 0 }
-  .night { grid-template: min(max(24rem, 100svh - 14.5rem), 100svh - 5.75rem) auto / minmax(0, 1fr) }
+  .night { grid-template: "stage" min(max(24rem, 100svh - 14.5rem), 100svh - 5.75rem) "notice" "panel" / minmax(0, 1fr) }
   main > header { padding-inline: 0.75rem }
   .night > aside { border: 0; overflow: visible; padding: 0.75rem }
   h1 { font-size: 1.25rem }
@@ -102,7 +111,7 @@ main dialog { border: 1px solid var(--trim); background: var(--panel) }
 /* On a phone held sideways, the picture takes the whole height, and the rest scrolls beside it. */
 @media (max-height: 30rem) and (orientation: landscape) {
   main { --picture-width: calc(100% - clamp(15rem, 40%, 23rem)); padding-left: var(--picture-width) }
-  .night { grid-template: auto / minmax(0, 1fr) }
+  .night { grid-template: "notice" "panel" / minmax(0, 1fr) }
   .week .stars { font-size: 0.5rem }
   .toasts { max-width: calc(100% - var(--picture-width) - 2rem) }
 }

@@ -7,6 +7,7 @@ import widgets/toasts
 import widgets/tooltips
 import ./game
 import ./help { Help }
+import ./notice { Notice }
 import ./outcome { StarRow }
 import ./panel { Panel }
 import ./rules/diary { Diary }
@@ -27,6 +28,7 @@ view Page() {
     </header>
     <tabs.Panel id="nights" class="night">
       <Stage/>
+      <Notice/>
       <Panel/>
     </tabs.Panel>
     <tooltips.Tooltips delay={900ms}/>

@@ -95,6 +95,7 @@ button, button:hover { background: none }
 .tag.beside { top: 50%; left: calc(50% + 1.9em); translate: 0 -50% }
 .tag.beside.leftward { left: auto; right: calc(50% + 1.9em) }
 .tag.pencil { background: #232a45; color: #c5cde4; font-style: italic; font-weight: 400 }
+.tag.unread { outline: 1px dashed; outline-offset: -1px; background: #232a45; color: #c5cde4; font-weight: 400 }
 
 /* A short tag has the notebook's sign for its level, and is tucked against its hook. */
 .cramped .tag { justify-content: center; gap: 0; min-width: 1.2em; height: 1.2em; padding: 0 0.2em }

@@ -77,8 +77,12 @@ view Bedroom(bedroom: Int, camera: Camera) {
   </Pin>
 }
 
+fn tip(usual: Literal) -> Literal {
+  if game.recalled is none { usual } else { "Stop looking back" }
+}
+
 view Door(door: Int, camera: Camera) {
-  live is_open = game.tonight.doors.has(door)
+  live is_open = game.sight.doors.has(door)
 
   link = game.house.doors.get(door) else return
 
@@ -87,7 +91,7 @@ view Door(door: Int, camera: Camera) {
       class="plain fitting door"
       aria-label="Door {words.door(door)} open"
       aria-pressed={@is_open}
-      data-tip="Open or shut this door"
+      data-tip={tip("Open or shut this door")}
       on.click={game.play(:swing(door))}
     >
       <span>{words.door(door)}</span>
@@ -97,6 +101,7 @@ view Door(door: Int, camera: Camera) {
 
 view Hook(hook: Int, camera: Camera) {
   live is_hung = game.tonight.ribbons.has(hook)
+  live reading = game.sight.readings.get(hook) else none
 
   link = game.house.hooks.get(hook) else return
   runs_across = game.house.links[link].runs_east() != camera.is_turned
@@ -107,25 +112,31 @@ view Hook(hook: Int, camera: Camera) {
       class="plain fitting hook"
       aria-label="Ribbon on hook {words.hook(hook)}"
       aria-pressed={@is_hung}
-      data-tip="Hang or take down a ribbon"
+      data-tip={tip("Hang or take down a ribbon")}
       on.click={game.play(:ribbon(hook))}
     >
       <span>{words.hook(hook)}</span>
     </button>
     // The same doors always give the same reading, so an earlier one still shows, in pencil.
     <div aria-live="polite" aria-atomic="true">
-      if game.tonight.noted(game.tonight.doors, hook) is some(reading) {
+      if @is_hung or @reading is not none {
         <p
           class="tag"
           class.pencil={not @is_hung}
+          class.unread={@reading is none}
           class.beside={not runs_across}
           class.leftward={camera.to_screen(point).x > camera.screen.x / 2.0}
         >
-          <Arrow reading={reading}/>
-          <span aria-hidden="true">
-            if is_cramped(camera) { {reading.level.sign} } else { {reading.level.label} }
-          </span>
-          <span class="sr-only">"{words.hook(hook)}: {words.reading(reading)}"</span>
+          if @reading is some(reading) {
+            <Arrow reading={reading}/>
+            <span aria-hidden="true">
+              if is_cramped(camera) { {reading.level.sign} } else { {reading.level.label} }
+            </span>
+            <span class="sr-only">"{words.hook(hook)}: {words.reading(reading)}"</span>
+          } else {
+            <span aria-hidden="true">if is_cramped(camera) { "?" } else { "Not read" }</span>
+            <span class="sr-only">"{words.hook(hook)}: Not read"</span>
+          }
         </p>
       }
     </div>

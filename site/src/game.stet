@@ -5,7 +5,9 @@ import widgets/dialog
 import widgets/toasts
 import ./rules/diary { Attempt, Diary }
 import ./rules/houses { Night }
+import ./rules/looking_back
 import ./rules/round { Move, Round, Storm }
+import ./rules/subset { Subset }
 import ./rules/verdict { Stars }
 import ./rules/what_if
 
@@ -21,6 +23,26 @@ tested claim @tonight == @attempt.replay()
 
 // The picture starts afresh whenever this changes.
 pub var rounds_begun = 0
+
+// The doors that the player is looking back at. They're never saved, so each tab has its own.
+pub var recalled: Subset? = none
+
+tested claim @recalled != @tonight.doors
+
+// The picture gets its doors and its readings from here.
+pub live sight = looking_back.sight(@tonight, @recalled)
+
+pub fn press_row(doors: Subset) {
+  claim Round.play never called and Diary.record never called and Diary.start_over never called
+
+  @recalled = looking_back.after_row(@tonight, @recalled, doors)
+}
+
+pub fn back_to_now() {
+  claim Round.play never called and Diary.record never called and Diary.start_over never called
+
+  @recalled = none
+}
 
 // The switch is kept apart from the diary, since it's no move.
 live what_if_switch = storage.slot("what_if", false)
@@ -125,13 +147,24 @@ fn agrees_to_give_up(night: Night) -> Bool {
 fn show(chosen: Attempt) {
   @attempt = chosen
   @tonight = chosen.replay()
+  @recalled = none
   @rounds_begun += 1
 }
 
 pub fn play(move: Move) {
-  @tonight.play(move)
+  if not looking_back.lets_through(@recalled, move) {
+    back_to_now()
+    return
+  }
+
+  make(move)
   @attempt.moves.push(move)
   save()
+}
+
+fn make(move: Move) {
+  @tonight.play(move)
+  @recalled = looking_back.after_move(@recalled, move)
 }
 
 fn save() {
@@ -148,6 +181,6 @@ fn catch_up() {
     return
   }
 
-  for move in newest.moves[@attempt.moves.size..] { @tonight.play(move) }
+  for move in newest.moves[@attempt.moves.size..] { make(move) }
   @attempt = newest
 }

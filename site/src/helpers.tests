@@ -36,3 +36,18 @@ pub fn color_near(tab: BrowserTab, target: Str, right: F64, down: F64) -> TestCo
     box.y + box.height / 2.0 + down - canvas.y,
   )
 }
+
+// Basil's night at 12:02, with a ribbon on A, and the rows "1" and "none" in the notebook.
+pub fn with_door_1_shut() -> BrowserTab {
+  tab = open_game(basils_night)
+  ribbon(tab, "A")
+  swing(tab, 1)
+  tab
+}
+
+pub fn row(doors: Str) -> Text { css(".notebook button", text: doors) }
+pub fn press_row(tab: BrowserTab, doors: Str) { tab.click(row(doors)) }
+pub fn shut_doors(tab: BrowserTab) -> List<Text> { tab.texts(css(".door[aria-pressed=false]")) }
+
+// It's read from its live region, as a screen reader would hear it.
+pub fn notice(tab: BrowserTab) -> Text { tab.texts(css(".notice[aria-live] p")).join("") }

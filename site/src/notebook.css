@@ -7,6 +7,23 @@ p, dd, .unread { margin: 0; color: var(--dim); font-size: 0.8rem }
 .notebook :global(tr:has(.current)) { --row-background: #222b50 }
 .current { color: var(--lamp); font-weight: 700 }
 
+.doors {
+  display: block;
+  width: 100%;
+  min-height: 1.4rem;
+  padding: 0 0.15rem;
+  border-radius: 0.35rem;
+  text-align: center;
+  white-space: normal;
+  text-decoration: underline dotted;
+  text-underline-offset: 0.2em;
+  cursor: pointer;
+}
+
+/* A pressed row is filled in and ruled off, which takes up no room, so pressing one moves nothing. */
+.doors[aria-pressed="true"] { background: var(--frost); color: var(--night); text-decoration: none }
+.notebook :global(tr:has([aria-pressed="true"])) { outline: 2px solid var(--frost); outline-offset: -2px }
+
 .key { display: grid; grid-template-columns: auto 1fr; align-items: center; gap: 0.15rem 0.75rem; margin: 0 }
 .key .level { min-width: 1.5rem }
 dt { display: flex; align-items: center; gap: 0.5rem; color: inherit }

@@ -8,7 +8,7 @@ import ./rules/round { Round }
 import ./rules/subset { Subset, ways }
 import ./words
 
-// The What if row has no doors of its own, since it follows those that stand.
+// The What if row has no doors of its own, since it follows those that the picture shows.
 pub data Setting { open_doors: u32?, shut_doors: Text }
 pub Setting is fields.Fields
 
@@ -79,7 +79,7 @@ pub view Notebook() {
 
 view Entry(doors: Subset, label: Str, hook: Size?) {
   match hook {
-    none => <span class.current={doors == game.tonight.doors}>{label}</span>
+    none => <RowButton doors={doors} label={label}/>
     some(index) => {
       if game.tonight.noted(doors, index) is some(reading) {
         clashes = @clashing.has((doors, index))
@@ -96,6 +96,18 @@ view Entry(doors: Subset, label: Str, hook: Size?) {
       }
     }
   }
+}
+
+view RowButton(doors: Subset, label: Str) {
+  <button
+    class="plain doors"
+    class.current={doors == game.tonight.doors}
+    aria-description="Look back at these doors"
+    aria-pressed={game.recalled == doors}
+    on.click={game.press_row(doors)}
+  >
+    {label}
+  </button>
 }
 
 view ImaginedEntry(label: Str, hook: Size?) {

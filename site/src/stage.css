@@ -1,4 +1,4 @@
-.stage { position: relative; overflow: hidden; background: #22335c; user-select: none }
+.stage { grid-area: stage; position: relative; overflow: hidden; background: #22335c; user-select: none }
 canvas { position: absolute; inset: 0; width: 100%; height: 100% }
 
 @media (max-height: 30rem) and (orientation: landscape) {

@@ -2,6 +2,7 @@
 import ./rules/plan { Plan }
 import ./rules/ribbon { Reading }
 import ./rules/round { Round }
+import ./rules/subset { Subset }
 import ./rules/what_if { Clash }
 
 const sleepers = [
@@ -35,9 +36,11 @@ fn doors(numbers: [Int]) -> Text {
   "{noun} {listed(numbers.map(index => door(index)))}"
 }
 
+pub fn setting(house: Plan, open: Subset) -> Text { "{doors(round.shut_doors(house, open))} shut" }
+
 pub fn would_read(house: Plan, found: Clash) -> Text {
-  shut = doors(round.shut_doors(house, found.note.doors))
-  "With {shut} shut, hook {hook(found.note.hook)} would read {reading(found.imagined)}."
+  shut = setting(house, found.note.doors)
+  "With {shut}, hook {hook(found.note.hook)} would read {reading(found.imagined)}."
 }
 
 pub fn clash(house: Plan, found: Clash) -> Text {
