@@ -29,7 +29,7 @@ Only notes made before the knock count, so playing on or reloading never changes
 **Looking back.** Each notebook row's doors are a button, though the What if row has none. Pressing one shows the house with that row's doors, marks the row, and puts a notice by the picture, which scrolls into view if it must. It's free and isn't a move, so it changes no real door, ribbon, clock, note, advice, star, saved night or link.
 
 - Ribbons stay on the hooks where they now hang. They and the tags follow the doors shown, and so do the imagined air, the What if row and the flakes. The What if line, its marks and the cat go by the night as it really is.
-- A ribbon may have no note for the doors shown. Its reading would be a test that nobody paid for, so until the knock it's drawn faded, and its tag says "Not read", or "?" on a small picture. After the knock it shows its real draft, which isn't noted.
+- A ribbon may have no note for the doors shown. Its reading would be a test that nobody paid for, so until the knock it's only dotted in, and its tag says "Not read", or "?" on a small picture. After the knock it shows its real draft, which isn't noted.
 - "Back to now" ends it, and so does the same row again, or the row of the doors as they really stand. Any other row looks back at its own doors.
 - Chalk and the switch leave you looking back. A press on a door or a hook only brings you back to now. Asking the cat or knocking brings you back, and then acts as ever.
 - A reload, another night or storm, or any move but chalk from another tab also ends it. Other tabs don't look back with you.

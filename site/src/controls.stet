@@ -134,7 +134,9 @@ view Hook(hook: Int, camera: Camera) {
             </span>
             <span class="sr-only">"{words.hook(hook)}: {words.reading(reading)}"</span>
           } else {
-            <span aria-hidden="true">if is_cramped(camera) { "?" } else { "Not read" }</span>
+            <span aria-hidden="true">
+              if is_cramped(camera) { "?" } else { "Not read" }
+            </span>
             <span class="sr-only">"{words.hook(hook)}: Not read"</span>
           }
         </p>

@@ -1,6 +1,7 @@
 import test_tabs { BoundingBox, BrowserTab, TestColor, css, wait }
 import ./helpers {
-  basils_night, color_near, choose_night, open_game, readings, ribbon, screens, swing, tally,
+  basils_night, choose_night, color_near, open_game, press_row, readings, ribbon, screens, swing,
+  tally, with_door_1_shut,
 }
 import ./picture/layout { Camera }
 import ./picture/vector { Vector }
@@ -49,6 +50,30 @@ test "the canvas streams a ribbon downwind, and closes a door across the corrido
   wait(1s)
   expect not has_ribbon_at(tab, -45.0)
   expect color_near(tab, "Door 1 open", 0.0, 20.0).r > 200
+}
+
+test "the canvas shows the doors that are looked back at, and the ribbon follows them" {
+  set_time_limit(120s)
+  tab = with_door_1_shut()
+  tab.set_reduced_motion(each(false, true))
+  for is_looking_back in [true, false] {
+    press_row(tab, "none")
+    wait(1s)
+    expect has_ribbon_at(tab, -45.0) == is_looking_back
+    expect (color_near(tab, "Door 1 open", 0.0, 20.0).r > 200) == not is_looking_back
+  }
+}
+
+test "a ribbon with no reading neither streams nor looks like a still one" {
+  tab = open_game(basils_night)
+  ribbon(tab, "B")
+  swing(tab, 1)
+  ribbon(tab, "A")
+  wait(1s)
+  expect has_ribbon_at(tab, 0.0)
+  press_row(tab, "none")
+  wait(1s)
+  expect not has_ribbon_at(tab, 0.0) and not has_ribbon_at(tab, -45.0)
 }
 
 test "a door can be worked from the keyboard" {

@@ -50,7 +50,7 @@ pub live is_what_if_on = @what_if_switch.value
 
 // All that What if shows comes from here.
 pub live imagined = if @is_what_if_on and not @tonight.has_knocked {
-  some(what_if.imagine(@tonight))
+  some(what_if.imagine(@tonight, @sight.doors))
 } else {
   none
 }

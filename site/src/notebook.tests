@@ -1,5 +1,8 @@
 import test_tabs { BrowserTab, css, wait }
-import ./helpers { chalk, choose_night, flip_what_if, open_game, readings, ribbon, swing }
+import ./helpers {
+  chalk, choose_night, flip_what_if, notice, open_game, press_row, readings, ribbon, shut_doors,
+  swing, tally,
+}
 import ./rules/helpers as rule_helpers { windows_of }
 import ./rules/houses { Night }
 import ./rules/ribbon as ribbons
@@ -127,6 +130,39 @@ test "the What if row has every hook, whether or not a ribbon has hung there" {
     "Faint, blowing east", "Faint, blowing west", "Faint, blowing north", "Steady, blowing north",
     "Faint, blowing west", "Faint, blowing west",
   ]
+}
+
+test "the What if row follows the doors that are looked back at, and the line and the marks don't" {
+  set_time_limit(120s)
+  tab = open_game("/?night=sunday&storm=77")
+  flip_what_if(tab)
+  for hook in ["A", "C"] { ribbon(tab, hook) }
+  for door in [1, 8] { swing(tab, door) }
+  for sleeper in ["Ada", "Cleo"] { chalk(tab, sleeper) }
+  expect what_if_row(tab) == ["Still"; 6]
+  line = tab.texts(css(".what-if p")).join("")
+  press_row(tab, "1")
+  expect notice(tab) == "Looking back: door 1 shut." and shut_doors(tab) == ["1"]
+  expect readings(tab) == ["A: Steady, blowing east", "C: Strong, blowing north"]
+  expect what_if_row(tab) == [
+    "Faint, blowing west", "Faint, blowing west", "Steady, blowing north", "Faint, blowing north",
+    "Steady, blowing west", "Faint, blowing east",
+  ]
+  expect tab.texts(css(".what-if p")) == [line]
+    and line.starts_with("Your chalk fits 2 of 6 notes.")
+  expect tab.count(css(".clash")) == 4
+
+  for sleeper in ["Ada", "Dev", "Finn", "Lena"] { chalk(tab, sleeper) }
+  expect notice(tab) == "Looking back: door 1 shut."
+  expect tab.texts(css(".what-if p")) == ["Your chalk fits 6 of 6 notes."]
+  expect what_if_row(tab) == [
+    "Steady, blowing east", "Faint, blowing east", "Strong, blowing north", "Steady, blowing north",
+    "Steady, blowing west", "Steady, blowing east",
+  ]
+
+  tab.reload()
+  expect notice(tab) == "" and shut_doors(tab) == ["1", "8"] and tally(tab)[2] == "12:04"
+  expect tab.is_visible("Chalked: Cleo, Dev, Finn and Lena. You only knock once.")
 }
 
 test "the What if row pushes no note out of a full notebook" {

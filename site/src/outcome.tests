@@ -1,7 +1,7 @@
 import test_tabs { BrowserTab, css, wait }
 import ./helpers {
-  basils_night, chalk, choose_night, color_near, flip_what_if, open_game, ribbon, screens, swing,
-  tally,
+  basils_night, chalk, choose_night, color_near, flip_what_if, notice, open_game, press_row,
+  readings, ribbon, screens, shut_doors, swing, tally, with_door_1_shut,
 }
 
 with test_tabs
@@ -212,6 +212,25 @@ test "the note that the knock itself adds doesn't count against the chalk" {
   knock_on(tab, ["Basil", "Cleo"])
   expect tab.texts(css(".notebook tr:has(.level)")) == ["none 1 ·", "1 0 ·"]
   expect hindsight(tab) == ("1 of 3 stars", "You chalked 2, not 1.")
+}
+
+test "a knock comes back to now first, and the flakes then follow the doors that are looked back at" {
+  set_time_limit(120s)
+  tab = with_door_1_shut()
+  tab.set_reduced_motion(each(false, true))
+  chalk(tab, "Basil")
+  press_row(tab, "none")
+  tab.click("Knock on 1 door")
+  lucky = ("3 of 3 stars", "A lucky knock: 3 choices fitted your notes.")
+  expect notice(tab) == "" and tally(tab)[2] == "12:02" and hindsight(tab) == lucky
+  wait(6s)
+  expect has_snow_by(tab, "A")
+  press_row(tab, "1")
+  wait(3s)
+  expect shut_doors(tab) == ["1"] and readings(tab) == ["A: Still"] and not has_snow_by(tab, "A")
+  tab.click("Back to now")
+  wait(6s)
+  expect shut_doors(tab).is_empty() and has_snow_by(tab, "A") and hindsight(tab) == lucky
 }
 
 test "a clash is told before a wrong count, even with the switch off" {

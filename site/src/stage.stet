@@ -45,26 +45,27 @@ fn keep_backdrop(canvas: HTMLCanvasElement) {
 }
 
 fn animate(canvas: HTMLCanvasElement) {
-  var shown = Scene(game.tonight)
+  var shown = Scene(game.tonight, game.sight)
   var last_frame = await Window.next_frame()
   loop {
     now = await Window.next_frame()
     pen = brush.fresh_pen(canvas, @camera) else return
     is_calm = Window.matches_media("(prefers-reduced-motion: reduce)")
     if is_calm {
-      shown.settle(game.tonight, game.attempt.moves.last())
+      shown.settle(game.tonight, game.sight, game.attempt.moves.last())
     } else {
       // A hidden tab gets no frames, so a long gap counts as a short one.
-      shown.advance(game.tonight, game.attempt.moves.last(), min(now - last_frame, 250.0) / 1000.0)
+      seconds = min(now - last_frame, 250.0) / 1000.0
+      shown.advance(game.tonight, game.sight, game.attempt.moves.last(), seconds)
     }
 
-    shown.paint(pen, game.tonight, game.imagined?.drafts else [], @camera)
+    shown.paint(pen, game.tonight, game.sight, game.imagined?.drafts else [], @camera)
     last_frame = now
     if is_calm { await next_change() }
   }
 }
 
 fn next_change() {
-  painted = (game.attempt.moves.size, game.is_what_if_on, @camera)
-  await until (game.attempt.moves.size, game.is_what_if_on, @camera) != painted
+  painted = (game.attempt.moves.size, game.is_what_if_on, game.recalled, @camera)
+  await until (game.attempt.moves.size, game.is_what_if_on, game.recalled, @camera) != painted
 }

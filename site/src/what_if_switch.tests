@@ -1,7 +1,7 @@
 import test_tabs { BrowserTab, TestColor, css, wait }
 import ./helpers {
-  basils_night, chalk, choose_night, color_near, flip_what_if, open_game, ribbon, screens, swing,
-  tally,
+  basils_night, chalk, choose_night, color_near, flip_what_if, open_game, press_row, ribbon,
+  screens, swing, tally, with_door_1_shut,
 }
 
 with test_tabs
@@ -130,6 +130,19 @@ test "the picture shows the imagined air, and follows the chalk, the doors and t
     ("Knock on 3 doors", ""),
   ] {
     tab.click(target)
+    wait(500ms)
+    expect ["A", "B"].filter(hook => has_chalk_by(tab, hook)).join("") == hooks
+  }
+}
+
+test "the imagined air follows the doors that are looked back at" {
+  set_time_limit(120s)
+  tab = with_door_1_shut()
+  tab.set_reduced_motion(each(false, true))
+  chalk(tab, "Dev")
+  flip_what_if(tab)
+  for hooks in ["AB", ""] {
+    press_row(tab, "none")
     wait(500ms)
     expect ["A", "B"].filter(hook => has_chalk_by(tab, hook)).join("") == hooks
   }

@@ -42,6 +42,12 @@ pub fn paint_ribbon(pen: Pen, pull: F64, flutter: F64) {
   }
 }
 
+// A ribbon with no reading is only dotted in, or it would be taken for a still one.
+pub fn paint_unread_ribbon(pen: Pen) {
+  pen.set_line_dash([0.1, 8.0])
+  for side in [-1.0, 1.0] { line(pen, tail(0.0, side, side), 5.0, "#ffb8bd") }
+}
+
 // One of a ribbon's two tails. It lies slack along the cord until a draft lifts and stretches it.
 fn tail(pull: F64, flutter: F64, side: F64) -> List<Vector> {
   strength = pull.abs()

@@ -3,6 +3,7 @@
 import browser
 import math { pi }
 import ../rules/air { Draft }
+import ../rules/looking_back { Sight }
 import ../rules/round { Move, Round }
 import ../rules/verdict
 import ./bedroom
@@ -33,10 +34,10 @@ pub type Scene {
   cat: Walker,
 }
 
-pub fn Scene.new(game: Round) -> Scene {
+pub fn Scene.new(game: Round, sight: Sight) -> Scene {
   Scene {
     indoors: layout.footprint(game.house).map(area => area.grown(layout.half_wall)),
-    doors: List.filled_by(game.house.doors.size, door => openness(game, door)),
+    doors: List.filled_by(game.house.doors.size, door => openness(sight, door)),
     ribbons: List.filled(game.house.hooks.size, Ribbon {}),
     snow: Flurry(game.house),
     caretaker: Walker(game.house, game.house.bedrooms[0].hall),
@@ -44,45 +45,48 @@ pub fn Scene.new(game: Round) -> Scene {
   }
 }
 
-fn openness(game: Round, door: Int) -> F64 {
-  if game.doors.has(door) { 1.0 } else { 0.0 }
+fn openness(sight: Sight, door: Int) -> F64 {
+  if sight.doors.has(door) { 1.0 } else { 0.0 }
 }
 
 fn advised_move(game: Round) -> Move? { game.step_toward(try game.advice) }
 
-pub fn Scene.advance(edit self, game: Round, last_move: Move?, seconds: F64) {
+pub fn Scene.advance(edit self, game: Round, sight: Sight, last_move: Move?, seconds: F64) {
   @time += seconds
   @caretaker.attend(game.house, last_move, 520.0 * seconds)
   @cat.attend(game.house, advised_move(game), 300.0 * seconds)
   if game.revealed() is some(windows) {
     @revealed = min(@revealed + 2.0 * seconds, 1.0)
-    @snow.advance(air.flow(game.house, windows, game.doors), seconds * (1.0 + @gust))
+    @snow.advance(air.flow(game.house, windows, sight.doors), seconds * (1.0 + @gust))
     @gust *= (-seconds / 1.5).exp()
   }
 
   ease = 1.0 - (-9.0 * seconds).exp()
-  for door in 0..@doors.size { @doors[door] += (openness(game, door) - @doors[door]) * ease }
+  for door in 0..@doors.size {
+    @doors[door] += (openness(sight, door) - @doors[door]) * ease
+  }
+
   for hook in 0..@ribbons.size {
     edit ribbon = @ribbons[hook]
-    reading = if game.ribbons.has(hook) { game.noted(game.doors, hook) } else { none }
+    reading = if game.ribbons.has(hook) { sight.readings[hook] } else { none }
     ribbon.pull += ((reading.map(shown => fittings.pull_of(shown)) else 0.0) - ribbon.pull) * ease
     ribbon.flutter += ribbon.pull.abs() * 4.5 * seconds
   }
 }
 
 // Skips ahead until the flow has filled the house, for someone who wants still pictures.
-pub fn Scene.settle(edit self, game: Round, last_move: Move?) {
-  for _ in 0..80 { @advance(game, last_move, 0.15) }
+pub fn Scene.settle(edit self, game: Round, sight: Sight, last_move: Move?) {
+  for _ in 0..80 { @advance(game, sight, last_move, 0.15) }
   @time = 0.0
 }
 
-pub fn Scene.paint(self, pen: Pen, game: Round, imagined: [Draft], camera: Camera) {
+pub fn Scene.paint(self, pen: Pen, game: Round, sight: Sight, imagined: [Draft], camera: Camera) {
   blizzard.paint(pen, game.house.wind, camera.in_sight(), @indoors, @time)
   @paint_bedrooms(pen, game, camera)
   snowflakes.paint(pen, @snow.flakes, @time)
   sketch.paint(pen, game.house, imagined)
   @paint_figures(pen)
-  @paint_fittings(pen, game)
+  @paint_fittings(pen, game, sight)
 }
 
 // They keep to opposite sides of the corridor, clear of the ribbons.
@@ -94,7 +98,7 @@ fn Scene.paint_figures(self, pen: Pen) {
   })
 }
 
-fn Scene.paint_fittings(self, pen: Pen, game: Round) {
+fn Scene.paint_fittings(self, pen: Pen, game: Round, sight: Sight) {
   for door, link in game.house.doors {
     brush.along(pen, game.house, link, () => {
       // A porch's door opens into the porch, to keep the corridor clear.
@@ -108,7 +112,12 @@ fn Scene.paint_fittings(self, pen: Pen, game: Round) {
     brush.along(pen, game.house, game.house.hooks[hook], () => {
       if advised_move(game) == :ribbon(hook) { figures.paint_beacon(pen, @time) }
       fittings.paint_cord(pen)
-      if game.ribbons.has(hook) { fittings.paint_ribbon(pen, ribbon.pull, ribbon.flutter) }
+      if not game.ribbons.has(hook) { return }
+      if sight.readings[hook] is none {
+        fittings.paint_unread_ribbon(pen)
+      } else {
+        fittings.paint_ribbon(pen, ribbon.pull, ribbon.flutter)
+      }
     })
   }
 }

@@ -79,18 +79,18 @@ pub fn only_notes_tell_storms_apart(
 }
 
 // What if is the same in two storms that have given the same notes.
-pub fn what_if_keeps_the_secret(one: Round, other: Round) -> Bool {
+pub fn what_if_keeps_the_secret(one: Round, other: Round, doors: Subset) -> Bool {
   proved require look_alike(one, other)
   claim result
 
-  what_if.imagine(one) == what_if.imagine(other)
+  what_if.imagine(one, doors) == what_if.imagine(other, doors)
 }
 
 // If the chalked windows were the open ones, each ribbon would show just what was imagined.
 pub fn what_if_tells_the_truth(game: Round, real: Round, hook: Int) -> Bool {
   proved require identical(real.house, game.house) and real.windows == game.suspects
-  proved require real.doors == game.doors and real.ribbons.has(hook)
+  proved require real.ribbons.has(hook)
   claim result
 
-  real.noted(real.doors, hook) == what_if.imagine(game).readings[hook]
+  real.noted(real.doors, hook) == what_if.imagine(game, real.doors).readings[hook]
 }

@@ -104,7 +104,8 @@ pub spec fn Round.answer(self) -> Subset { @windows }
 // Whether this round has the windows that the earlier one has already revealed.
 pub fn Round.repeats(self, earlier: Round) -> Bool { earlier.revealed() == @windows }
 
-// What the notebook has for this hook and these doors. The page gets all its readings from here.
+// What the notebook has for this hook and these doors. Until the knock, the page gets all its
+// readings from here.
 pub fn Round.noted(self, doors: Subset, hook: Int) -> Reading? {
   claim (result is not none) == has_note(@notes, doors, hook)
   claim if result is some(reading) {

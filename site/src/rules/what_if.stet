@@ -29,11 +29,11 @@ pub fn clashes(house: Plan, chalk: Subset, notes: [Note]) -> List<Clash> {
   found
 }
 
-// There's a draft for each link and a reading for each hook, with the doors as they stand.
+// There's a draft for each link and a reading for each hook, under the doors that are shown.
 pub data Imagined { drafts: List<Draft>, readings: List<Reading>, clashes: List<Clash> }
 
-pub fn imagine(game: Round) -> Imagined {
-  claim result.drafts == air.flow(game.house, game.suspects, game.doors)
+pub fn imagine(game: Round, doors: Subset) -> Imagined {
+  claim result.drafts == air.flow(game.house, game.suspects, doors)
   claim result.readings.size == game.house.hooks.size
   claim every hook, link in game.house.hooks {
     ribbon.shows(game.house, result.readings[hook], result.drafts[link])
@@ -43,13 +43,14 @@ pub fn imagine(game: Round) -> Imagined {
 
   // The player is never talked out of the right answer, by a clash or by a ribbon that disagrees.
   claim if game.suspects == game.answer() {
-    result.clashes.is_empty()
-      and every hook in game.ribbons { game.noted(game.doors, hook) == result.readings[hook] }
+    result.clashes.is_empty() and every hook, reading in result.readings {
+      game.noted(doors, hook) is none or game.noted(doors, hook) == reading
+    }
   }
 
   Imagined {
-    drafts: air.flow(game.house, game.suspects, game.doors),
-    readings: ribbon.survey(game.house, game.suspects, game.doors),
+    drafts: air.flow(game.house, game.suspects, doors),
+    readings: ribbon.survey(game.house, game.suspects, doors),
     clashes: clashes(game.house, game.suspects, game.notes),
   }
 }
