@@ -74,6 +74,9 @@ hgroup p, aside h3 {
   color: var(--lamp);
 }
 
+/* Toasts keep clear of the notice. */
+main:has(.looking-back) .toasts { --toasts-inset: auto 1rem 5.5rem auto }
+
 main dialog { border: 1px solid var(--trim); background: var(--panel) }
 
 .tools { display: flex }
@@ -111,7 +114,9 @@ main dialog { border: 1px solid var(--trim); background: var(--panel) }
 /* On a phone held sideways, the picture takes the whole height, and the rest scrolls beside it. */
 @media (max-height: 30rem) and (orientation: landscape) {
   main { --picture-width: calc(100% - clamp(15rem, 40%, 23rem)); padding-left: var(--picture-width) }
-  .night { grid-template: "notice" "panel" / minmax(0, 1fr) }
+  .night { grid-template: "panel" / minmax(0, 1fr) }
+  .night > .notice { position: fixed; inset: auto 0 0 var(--picture-width); z-index: 5 }
+  :root:has(.looking-back) { padding-bottom: 5.5rem; scroll-padding-bottom: 5.5rem }
   .week .stars { font-size: 0.5rem }
   .toasts { max-width: calc(100% - var(--picture-width) - 2rem) }
 }

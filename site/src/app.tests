@@ -1,5 +1,7 @@
 import test_tabs { BrowserTab, css, wait }
-import ./helpers { chalk, choose_night, open_game, ribbon, screens, swing }
+import ./helpers {
+  chalk, choose_night, notice, open_game, press_row, readings, ribbon, row, screens, swing,
+}
 import ./rules/helpers as rule_helpers { every_storm, windows_of }
 import ./rules/houses { Night }
 import ./rules/ribbon as ribbons { Level }
@@ -56,14 +58,18 @@ fn expect_every_label_clear(tab: BrowserTab) {
   for (width, height) in screens {
     tab.resize(width, height)
     wait(250ms)
-    expect not tab.overflows_horizontally(css(".week"))
-    picture = tab.bounding_box(css("#scene"))
-    labels = tab.bounding_boxes(css(".name, .tag, .fitting span, .vane"))
-    for index, label in labels {
-      expect picture.x <= label.x and label.x + label.width <= picture.x + picture.width
-      expect picture.y <= label.y and label.y + label.height <= picture.y + picture.height
-      for other in labels[..index] { expect not label.overlaps(other) }
-    }
+    expect_labels_clear(tab)
+  }
+}
+
+fn expect_labels_clear(tab: BrowserTab) {
+  expect not tab.overflows_horizontally(css(".week"))
+  picture = tab.bounding_box(css("#scene"))
+  labels = tab.bounding_boxes(css(".name, .tag, .fitting span, .vane"))
+  for index, label in labels {
+    expect picture.x <= label.x and label.x + label.width <= picture.x + picture.width
+    expect picture.y <= label.y and label.y + label.height <= picture.y + picture.height
+    for other in labels[..index] { expect not label.overlaps(other) }
   }
 }
 
@@ -160,6 +166,81 @@ test "on a phone held sideways, the house stays in view from the first ribbon to
   expect tab.is_visible("A perfect round")
   expect tab.bounding_box(css("#scene")) == picture
   for box in tab.bounding_boxes(css("main > header, aside")) { expect not box.overlaps(picture) }
+}
+
+// Presses a row, wherever the page has been scrolled to, and looks at what's then on the screen.
+fn expect_whole_looking_back(tab: BrowserTab, doors: Str, width: Int, height: Int) {
+  tab.resize(width, height)
+  wait(250ms)
+  before = tab.bounding_box(css("#scene"))
+  press_row(tab, doors)
+  (picture, shown) = (tab.bounding_box(css("#scene")), tab.bounding_box(css(".looking-back")))
+  expect picture.width == before.width and picture.height == before.height
+  expect not shown.overlaps(picture) and not shown.overlaps(tab.bounding_box(row(doors)))
+  expect not tab.overflows_horizontally(css("html"))
+
+  // A browser scrolls by whole pixels.
+  for box in tab.bounding_boxes(css("#scene, .looking-back, .looking-back *")) {
+    expect 0.0 <= box.x and box.x + box.width <= F64(width)
+    expect -1.0 < box.y and box.y + box.height < F64(height) + 1.0
+  }
+
+  expect_labels_clear(tab)
+}
+
+test "on a phone, a row brings the whole house into view, and coming back leaves it there" {
+  set_time_limit(120s)
+  (width, height) = each((360, 740), (568, 320))
+  tab = open_game("/?night=sunday&storm=77")
+  ribbon(tab, "A")
+  for door in [1, 8, 2] { swing(tab, door) }
+  expect_whole_looking_back(tab, "1 8", width, height)
+  expect notice(tab) == "Looking back: doors 1 and 8 shut."
+  expect tab.texts(css(".tag > [aria-hidden]")) == ["¼"]
+  expect readings(tab) == ["A: Faint, blowing east"]
+  picture = tab.bounding_box(css("#scene"))
+  tab.click("Back to now")
+  expect notice(tab) == "" and tab.bounding_box(css("#scene")) == picture
+}
+
+test "with the longest notice, each house is whole on every screen, and no label is covered" {
+  set_time_limit(240s)
+  night = Night.all[each(0..7)]
+  house = night.plan()
+  tab = open_game("/?night={night.name}&storm=2")
+  doors = List.filled_by(house.doors.size, door => door + 1)
+  for door in doors { swing(tab, door) }
+  for hook in 0..house.hooks.size { ribbon(tab, words.hook(hook)) }
+  swing(tab, 1)
+  for (width, height) in screens {
+    expect_whole_looking_back(tab, doors.map(door => "{door}").join(" "), width, height)
+    expect tab.count(css(".tag")) == house.hooks.size
+    tab.click("Back to now")
+  }
+}
+
+test "a tag that says Not read covers no label, at any of School House's hooks" {
+  set_time_limit(120s)
+  (noted, hooks) = each(("F", ["A", "B", "C"]), ("A", ["D", "E", "F"]))
+  tab = open_game("/?night=sunday&storm=2")
+  ribbon(tab, noted)
+  swing(tab, 1)
+  for hook in hooks { ribbon(tab, hook) }
+  press_row(tab, "none")
+  expect readings(tab) == hooks.map(hook => "{hook}: Not read")
+  expect_every_label_clear(tab)
+}
+
+test "a toast keeps clear of the notice beside the picture" {
+  set_time_limit(120s)
+  (width, height) = each((1280, 720), (568, 320))
+  tab = open_game("/?storm=12")
+  ribbon(tab, "A")
+  swing(tab, 1)
+  press_row(tab, "none")
+  tab.resize(width, height)
+  wait(500ms)
+  expect not tab.bounding_box(css(".toast")).overlaps(tab.bounding_box(css(".looking-back")))
 }
 
 test "the rules open and close" {

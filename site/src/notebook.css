@@ -7,11 +7,13 @@ p, dd, .unread { margin: 0; color: var(--dim); font-size: 0.8rem }
 .notebook :global(tr:has(.current)) { --row-background: #222b50 }
 .current { color: var(--lamp); font-weight: 700 }
 
+/* The button fills its cell, padding and all, to be easier to press. */
 .doors {
   display: block;
   width: 100%;
-  min-height: 1.4rem;
-  padding: 0 0.15rem;
+  min-height: 1.8rem;
+  margin-block: -0.25rem;
+  padding: 0.25rem 0;
   border-radius: 0.35rem;
   text-align: center;
   white-space: normal;

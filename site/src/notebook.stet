@@ -99,12 +99,22 @@ view Entry(doors: Subset, label: Str, hook: Size?) {
 }
 
 view RowButton(doors: Subset, label: Str) {
+  fn press() {
+    game.press_row(doors)
+    if game.recalled is none { return }
+
+    // Beside the picture, the notice may have come up over the row. Beneath it, the picture wins.
+    Window.scroll_into_view("row-{doors.bits}")
+    Window.scroll_into_view("scene")
+  }
+
   <button
+    id="row-{doors.bits}"
     class="plain doors"
     class.current={doors == game.tonight.doors}
     aria-description="Look back at these doors"
     aria-pressed={game.recalled == doors}
-    on.click={game.press_row(doors)}
+    on.click={press()}
   >
     {label}
   </button>
