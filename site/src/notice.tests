@@ -155,3 +155,36 @@ test "another tab doesn't look back too, and any move of its but chalk ends it" 
   wait(250ms)
   expect notice(first) == "" and shut_doors(first).join(" ") == doors and tally(first)[2] == time
 }
+
+fn middle(tab: BrowserTab, target: Str) -> F64 {
+  box = tab.bounding_box(target)
+  box.y + box.height / 2.0
+}
+
+// Stet drops the second tap, so long as these buttons don't allow a double press.
+test "a double tap on a row doesn't knock, though the first tap scrolls Knock under the second" {
+  tab = with_door_1_shut()
+  chalk(tab, "Ada")
+  tab.resize(360, 740)
+  wait(500ms)
+  press_row(tab, "none")
+  place = middle(tab, "Knock on 1 door")
+  tab.click("Back to now")
+  tab.scroll_by(css("html"), 0.0, middle(tab, row("none")) - place)
+  expect (middle(tab, row("none")) - place).abs() < 1.0
+  tab.double_click(row("none"))
+  expect tab.is_visible("Knock on 1 door") and notice(tab) == no_door
+}
+
+test "a double tap on Back to now doesn't press what the notice had covered" {
+  covered = each("Knock on 1 door", "Ask the cat (2 minutes)")
+  tab = with_door_1_shut()
+  chalk(tab, "Ada")
+  tab.resize(568, 280)
+  wait(500ms)
+  press_row(tab, "none")
+  tab.scroll_by(css("html"), 0.0, middle(tab, covered) - middle(tab, "Back to now"))
+  expect tab.bounding_box(covered).overlaps(tab.bounding_box("Back to now"))
+  tab.double_click("Back to now")
+  expect tab.is_visible(covered) and notice(tab) == "" and tally(tab)[2] == "12:02"
+}
