@@ -247,7 +247,10 @@ test "the rules open and close" {
   tab = open_game("/")
   tab.click("How to play")
   expect tab.is_visible("Someone has left a window open")
-  for topic in ["What if?", "After the knock"] { expect tab.has_text(css(".help"), topic) }
+  for topic in ["What if?", "Looking back", "After the knock"] {
+    expect tab.has_text(css(".help"), topic)
+  }
+
   tab.press("escape")
   expect not tab.is_visible("Someone has left a window open")
 }

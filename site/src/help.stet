@@ -26,6 +26,10 @@ pub view Help(on.close) {
       " to imagine that just the chalked bedrooms have their windows open. Yellow arrows show that air, thicker where it blows harder, and the notebook gets a row of what each hook would read. A note that would have read differently clashes, and is marked with a cross. It’s free, and your ribbons stay real."
     </p>
     <p>
+      <b>"Looking back"</b>
+      " is free too. Press a row’s doors in the notebook, and the picture shows the house as those doors would leave it, What if and all. Until the knock, a ribbon that you never read under those doors is only dotted in. Your real doors don’t move, and Back to now, or any door or hook, brings you back."
+    </p>
+    <p>
       <b>"After the knock"</b>
       ", you’re told whether your notes had settled it or you were lucky, which costs no star. If you were wrong, you’re shown the note that ruled your chalk out, that your count was off, or a test that would have told."
     </p>
