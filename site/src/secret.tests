@@ -1,6 +1,6 @@
 // Until the knock, two storms that have given the same notes have to give the same page.
 import test_tabs { BrowserTab, TestColor, css, wait }
-import ./helpers { chalk, flip_what_if, open_game, ribbon, swing }
+import ./helpers { chalk, flip_what_if, open_game, press_row, readings, ribbon, swing }
 
 with test_tabs
 
@@ -41,6 +41,10 @@ fn look_after_playing(night: Str, storm: Int, moves: fn(BrowserTab)) -> Look {
   moves(tab)
   tab.click("Ask the cat (2 minutes)")
   for sleeper in ["Ada", "Basil"] { chalk(tab, sleeper) }
+  look_and_close(tab)
+}
+
+fn look_and_close(tab: BrowserTab) -> Look {
   wait(2s)
   (text, lines) = (tab.screen(), markup(tab, "body"))
   tab.resize(128, 400, pixel_ratio: 0.25)
@@ -75,6 +79,24 @@ test "the Lodge looks the same in two storms that have given the same notes" {
     ribbon(tab, "A")
     swing(tab, 3)
   }))
+
+  expect_alike(looks[0], looks[1])
+}
+
+// With no door shut, Dev's draft would pass hook B, and Ada's wouldn't.
+test "looking back shows nothing of a test that was never made" {
+  set_time_limit(180s)
+  looks = [1, 3].map(storm => {
+    tab = open_game("/?night=monday&storm={storm}", browser: "storm {storm}")
+    flip_what_if(tab)
+    chalk(tab, "Cleo")
+    ribbon(tab, "A")
+    swing(tab, 3)
+    ribbon(tab, "B")
+    press_row(tab, "none")
+    expect readings(tab) == ["B: Not read"]
+    look_and_close(tab)
+  })
 
   expect_alike(looks[0], looks[1])
 }

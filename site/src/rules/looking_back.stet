@@ -1,5 +1,6 @@
 // Looking back at the doors of a row in the notebook. `recalled` is that row's doors, or none when
 // the player is looking at now. Nothing here can change a round.
+import ./air
 import ./ribbon { Reading }
 import ./round { Move, Round }
 import ./subset { Subset }
@@ -14,6 +15,9 @@ pub fn after_row(game: Round, recalled: Subset?, row: Subset) -> Subset? {
 
 // What's recalled once this move has been pressed for, or has come from another tab.
 pub fn after_move(recalled: Subset?, move: Move) -> Subset? {
+  claim result is none or (move is :chalk(_) and result == recalled)
+  claim if move is :chalk(_) { result == recalled }
+
   if move is :chalk(_) { recalled } else { none }
 }
 
@@ -21,6 +25,7 @@ pub fn after_move(recalled: Subset?, move: Move) -> Subset? {
 // lead back to now.
 pub fn lets_through(recalled: Subset?, move: Move) -> Bool {
   claim if recalled is none or move is :chalk(_) | :ask_cat | :knock { result }
+  claim if recalled is not none and move is :swing(_) | :ribbon(_) { not result }
 
   recalled is none or move is not :swing(_) | :ribbon(_)
 }
@@ -31,6 +36,23 @@ pub data Sight { doors: Subset, readings: List<Reading?> }
 pub fn sight(game: Round, recalled: Subset?) -> Sight {
   claim result.doors == (recalled else game.doors)
   claim result.readings.size == game.house.hooks.size
+
+  // Until the knock, it shows just what the notebook has, so nothing is learned for free.
+  claim if not game.has_knocked {
+    every hook, reading in result.readings { reading == game.noted(result.doors, hook) }
+  }
+
+  // Whatever it shows is what the air would really do under those doors.
+  claim every hook, link in game.house.hooks {
+    if result.readings[hook] is some(reading) {
+      ribbon.shows(game.house, reading, air.flow(game.house, game.answer(), result.doors)[link])
+    }
+  }
+
+  // A ribbon only goes without a reading while the player looks back before the knock.
+  claim if recalled is none or game.has_knocked {
+    every hook in game.ribbons { result.readings[hook] is not none }
+  }
 
   doors = recalled else game.doors
   Sight {

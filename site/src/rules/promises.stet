@@ -86,6 +86,14 @@ pub fn what_if_keeps_the_secret(one: Round, other: Round, doors: Subset) -> Bool
   what_if.imagine(one, doors) == what_if.imagine(other, doors)
 }
 
+// So is looking back at any doors, until the knock.
+pub fn looking_back_keeps_the_secret(one: Round, other: Round, recalled: Subset?) -> Bool {
+  proved require look_alike(one, other) and not one.has_knocked
+  claim result
+
+  looking_back.sight(one, recalled) == looking_back.sight(other, recalled)
+}
+
 // If the chalked windows were the open ones, each ribbon would show just what was imagined.
 pub fn what_if_tells_the_truth(game: Round, real: Round, hook: Int) -> Bool {
   proved require identical(real.house, game.house) and real.windows == game.suspects

@@ -2,6 +2,7 @@
 import ./air
 import ./cat { Advice }
 import ./houses { Night }
+import ./looking_back
 import ./placement
 import ./plan { Plan }
 import ./ribbon { Note, Reading }
