@@ -74,8 +74,8 @@ hgroup p, aside h3 {
   color: var(--lamp);
 }
 
-/* Toasts keep clear of the notice. */
-main:has(.looking-back) .toasts { --toasts-inset: auto 1rem 5.5rem auto }
+/* Toasts keep clear of the notice. Using :has here would restyle the whole notebook on each move. */
+.has-notice .toasts { --toasts-inset: auto 1rem 5.5rem auto }
 
 main dialog { border: 1px solid var(--trim); background: var(--panel) }
 

@@ -20,7 +20,7 @@ claim before Diary.start_over(_, given_up, _) {
 }
 
 view Page() {
-  <main class="dark">
+  <main class="dark" class.has-notice={game.recalled is not none}>
     <header id="top" tabindex="-1">
       <h1>"Snow in the Dormitory"</h1>
       <Week/>
