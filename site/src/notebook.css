@@ -22,6 +22,9 @@ p, dd, .unread { margin: 0; color: var(--dim); font-size: 0.8rem }
   cursor: pointer;
 }
 
+/* The cell would cut off a ring that lay outside it. */
+.doors:focus-visible { outline: 2px solid; outline-offset: -4px }
+
 /* A pressed row is filled in and ruled off, which takes up no room, so pressing one moves nothing. */
 .doors[aria-pressed="true"] { background: var(--frost); color: var(--night); text-decoration: none }
 .notebook :global(tr:has([aria-pressed="true"])) { outline: 2px solid var(--frost); outline-offset: -2px }
