@@ -47,7 +47,7 @@ It's written in Stet, whose pages are experimental. It has only been tried in Ch
 
 ## The rules that it keeps
 
-These are proved, for calls that return. All but the last two stop at site/src/rules, and none of them says what the page draws.
+These are proved, for calls that return. All but the last three stop at site/src/rules, and none of them says what the page draws.
 
 - **Air balances.** Exactly as much enters each bedroom, porch and stretch of corridor as leaves it. None passes a shut corridor door or a shut window, comes in on the sheltered side or goes out on the windy side.
 - **Air doesn't stand still where the pressures call for it.** Every way through the house has a gap that carries all that its pressures ask, unless a thousand windows' worth is already blowing. The pressures themselves are only tested, so it's a test that shows that any air moves.
@@ -57,11 +57,13 @@ These are proved, for calls that return. All but the last two stop at site/src/r
 - **Only the notes tell two storms apart.** Two storms on one night begin alike, apart from their windows. Under the same moves they keep the same clock, advice, imagined air and all the rest, for as long as their notes agree. The page is handed the windows only after the knock. Its code could still work them out, from the storm's number or by knocking on a copy of the round, so that it shows nothing of them is only tested.
 - **The cat never accuses the wrong sleepers, or sends you on a useless errand.** Whenever she's advising a test, making it would rule out a choice of windows that fits the notebook. A test stays until the move that makes it stale, or the knock, and an accusation stays until the knock. She offers nothing unasked. That she always has advice when she's asked is only tested.
 - **What if tells the truth.** Each imagined reading is what a ribbon would really show if the chalked windows were the open ones. The notes that clash are just those that would then have read otherwise, oldest first, and the right answer never clashes.
+- **Looking back tells the truth, and gives nothing away.** Each reading that's worked out for the picture is the real one for the doors shown. Until the knock they're just the notebook's, so two storms with the same notes look back alike. A ribbon only lacks a reading while you look back before the knock.
 - **The knock's words are fair to the player.** They rest on the notes made before the knock, which no later move changes. "Settled" is said only of a right answer that nothing else fitted, and "lucky" only of a right answer. A wrong one is shown its oldest clash, or else its wrong count, or else the first test that really would have told. That a lucky knock's number is exact, and so that a settled night is never called lucky, is only tested. So is which setting of the doors counts as first.
 - **Each move does and costs what it says.** Swinging a door or hanging a ribbon takes one minute, asking the cat takes two, and all else is free. Before the knock, no note or advice comes free. After it, the chalk and the clock can't change. No more ribbons hang than the night allows.
 - **Stars are earned just as described above,** and there are none before the knock. So only the right answer earns two, and it earns three just when it's in time.
 - **The diary keeps each night's best stars and latest attempt,** and recording one night changes no other. Recording never loses a saved move, and a night is only started over by a tab that has all of its saved moves. Getting the diary to and from the browser's storage is only tested.
 - **Turning What if on or off makes no move,** and neither records nor restarts a night. That a night then goes just the same is only tested.
+- **Pressing a row or Back to now makes no move,** and neither records nor restarts a night. Which presses and moves end looking back, and that a door or a hook is then no move, are proved of the rules. That the page follows those rules is only tested.
 - **The page starts a half-played night over only if the player has said yes** to a question. What that question says is only tested.
 
 These are only tested:
@@ -75,14 +77,15 @@ These are only tested:
 - Each storm opens the windows that it always has. A checksum covers all 9,999 on each night, by a quicker copy of the last step of the choice, which is compared with 51 real rounds a night. One storm a night is also tried in the browser.
 - A placement doesn't rest on two nearly equal drafts that fall on either side of a level's edge.
 - On every night, any sleeper may be a culprit.
-- Nothing on the page shows which windows are open until the knock. At the Lodge and at School House, two storms with the same notes are compared, with What if off and on, by their text, their elements' classes, styles and labels, and every pixel of a small picture of the house.
+- Nothing on the page shows which windows are open until the knock. At the Lodge and at School House, two storms with the same notes are compared, with What if off and on, by their text, their elements' classes, styles and labels, and every pixel of a small picture of the house. At the Lodge they're also compared while looking back.
 - In a sample of storms, flakes reach every bedroom whose window is open, and keep out of the rest.
 - The round on the screen is the one that its saved moves give.
 - Each house is whole on eight screens, from 568 by 320 to 1280 by 720. No label there is covered or cut off, even with ¼ or 3+ at any hook that can show it, and a press on one goes to its own door, hook or bedroom. School House is still whole after the knock.
+- On those screens, pressing a row leaves each house whole and in view, at the size that it was, with the longest notice beside or beneath it and no label covered. "Not read" is only tried at School House's hooks.
 - A broken link leaves the diary as it was, and its notice comes into a live region after the page is drawn. No real screen reader has been tried.
 - Reading the floor plans, saving, links, and all else that the page draws and says.
 
-Speed is only measured by hand. On Sunday, with the cat's advice standing, a door or a ribbon took under 30 ms in Chromium. With What if on and a hundred notes, chalk or a door took about 20 ms, and the knock at most 0.1 s, even if those notes ruled nothing out. With all 1,536 notes, they took 75 ms and 0.15 s.
+Speed is only measured by hand. On Sunday, with the cat's advice standing, a door or a ribbon took under 30 ms in Chromium. With What if on and a hundred notes, chalk or a door took about 20 ms, and the knock at most 0.1 s, even if those notes ruled nothing out. With all 1,536 notes, they took 75 ms and 0.15 s. Pressing a row took about 10 ms with a hundred notes, and 40 ms with them all.
 
 These are checked at run time: a round won't start in a house with no fair placement, a floor plan won't load if a link doesn't lie between two spaces, and the outcome would stop with an error if it found no test to tell wrong chalk from the answer.
 
@@ -90,7 +93,7 @@ These are checked at run time: a round won't start in a house with no fair place
 
 | In site/src | |
 |-|-|
-| rules/ | The game, with no vars or views. Start at houses.stet for the floor plans, air.stet for the drafts and round.stet for the moves. what_if.stet tries the chalk against the notes, and hindsight.stet looks back from the knock. promises.stet has the proofs that span several moves |
+| rules/ | The game, with no vars or views. Start at houses.stet for the floor plans, air.stet for the drafts and round.stet for the moves. what_if.stet tries the chalk against the notes, looking_back.stet shows a row's doors, and hindsight.stet says what the knock teaches. promises.stet has the proofs that span several moves |
 | picture/ | The canvas. scene.stet draws each frame |
 | game.stet | The page's state, and saving it |
 | The rest | The views. controls.stet lays real buttons over the canvas, for keyboards and screen readers |
@@ -100,4 +103,5 @@ Saves and links hold a storm's number, and not its windows. So changing a floor 
 The page uses Stet's look, data_table, tabs, dialog, toasts, tooltips and icons. It leaves out these parts:
 
 - **zoomable,** since each house fits the screen whole, and is turned on its side on an upright phone. On one that's held sideways it takes the whole height, and the rest scrolls beside it.
+- **toasts,** for the notice while looking back. That has to stay clear of the house, and go when the player comes back by any other way.
 - **shortcuts,** since every move is a button that Tab and Enter reach, and a stray key would cost a minute.
