@@ -47,24 +47,23 @@ It's written in Stet, whose pages are experimental. It has only been tried in Ch
 
 ## The rules that it keeps
 
-These are proved, for calls that return. All but the last three stop at site/src/rules, and none of them says what the page draws.
+These rules are proved. The proofs are about what the game works out, so it's only tested that the page draws and says those things, that each button does its own job, and that the diary gets to and from the browser's storage. Nor do they rule out the page stopping with an error.
 
 - **Air balances.** Exactly as much enters each bedroom, porch and stretch of corridor as leaves it. None passes a shut corridor door or a shut window, comes in on the sheltered side or goes out on the windy side.
-- **Air doesn't stand still where the pressures call for it.** Every way through the house has a gap that carries all that its pressures ask, unless a thousand windows' worth is already blowing. The pressures themselves are only tested, so it's a test that shows that any air moves.
+- **Air takes every way that it can.** Each gap is given a limit, and air is sent through the house until every way has a full gap, or a thousand windows' worth is blowing. Working out the limits from the pressures is only tested, and so is how hard the air blows, or that it blows at all.
 - **A ribbon shows its own draft.** Its five levels begin at 0, 0.02, 0.4, 1.3 and 2.2 windows' worth. Unless it's still, it points the way that the air crosses the floor plan.
-- **The notebook is true.** Each note is the reading for its hook and its doors, and every hanging ribbon has a note for the doors as they stand. Nothing else is noted, and nothing is rubbed out. So the same door settings always give the same readings. No move changes the house or its windows.
-- **The open windows can always be worked out from the notebook.** The player can get any hook noted under any setting of the doors, and no other choice of as many windows fits all those notes. That each house has such a placement to offer, and that it can be found in time, are only tested.
-- **Only the notes tell two storms apart.** Two storms on one night begin alike, apart from their windows. Under the same moves they keep the same clock, advice, imagined air and all the rest, for as long as their notes agree. The page is handed the windows only after the knock. Its code could still work them out, from the storm's number or by knocking on a copy of the round, so that it shows nothing of them is only tested.
+- **The notebook is true.** Each note is the reading for its hook and its doors, and every hanging ribbon has a note for the doors as they stand. Nothing else is noted, and nothing is rubbed out. No move changes the house or its windows, so the same doors always give the same readings.
+- **You never have to guess, if you take long enough.** You can get any hook noted under any setting of the doors, and only the right choice of that many windows fits all those notes. That it can be done by Matron's round, and that each house has such a puzzle to offer, are only tested.
+- **Until the knock, only the notes tell two storms apart.** Make the same moves in two storms on one night, and the clock, the advice and the imagined air stay the same for as long as the notes do. The page's code could still work the windows out from the storm's number, so that it shows nothing of them is only tested.
 - **The cat never accuses the wrong sleepers, or sends you on a useless errand.** Whenever she's advising a test, making it would rule out a choice of windows that fits the notebook. A test stays until the move that makes it stale, or the knock, and an accusation stays until the knock. She offers nothing unasked. That she always has advice when she's asked is only tested.
 - **What if tells the truth.** Each imagined reading is what a ribbon would really show if the chalked windows were the open ones. The notes that clash are just those that would then have read otherwise, oldest first, and the right answer never clashes.
-- **Looking back tells the truth, and gives nothing away.** Each reading that's worked out for the picture is the real one for the doors shown. Until the knock they're just the notebook's, so two storms with the same notes look back alike. A ribbon only lacks a reading while you look back before the knock.
-- **The knock's words are fair to the player.** They rest on the notes made before the knock, which no later move changes. "Settled" is said only of a right answer that nothing else fitted, and "lucky" only of a right answer. A wrong one is shown its oldest clash, or else its wrong count, or else the first test that really would have told. That a lucky knock's number is exact, and so that a settled night is never called lucky, is only tested. So is which setting of the doors counts as first.
+- **Looking back tells the truth, and gives nothing away.** Each reading is the real one for the doors shown, and until the knock you only get those that are in the notebook. A ribbon only lacks a reading while you look back before the knock. Looking back ends on just the rows and moves described above, and a door or a hook that ends it is no move.
+- **The What if switch, a notebook row and Back to now are free.** None of them makes a move, or saves or restarts a night. That the night then goes just the same is only tested.
+- **The knock's words are fair.** They rest on the notes made before the knock, which no later move changes. "Settled" is said only of a right answer that nothing else fitted, and "lucky" only of a right answer. A wrong one is shown its oldest clash, or else its wrong count, or else a test that really would have told. It's only tested that a lucky knock's number is exact, that a settled night is never called lucky, and that the test shown has the fewest and lowest-numbered shut doors.
 - **Each move does and costs what it says.** Swinging a door or hanging a ribbon takes one minute, asking the cat takes two, and all else is free. Before the knock, no note or advice comes free. After it, the chalk and the clock can't change. No more ribbons hang than the night allows.
 - **Stars are earned just as described above,** and there are none before the knock. So only the right answer earns two, and it earns three just when it's in time.
-- **The diary keeps each night's best stars and latest attempt,** and recording one night changes no other. Recording never loses a saved move, and a night is only started over by a tab that has all of its saved moves. Getting the diary to and from the browser's storage is only tested.
-- **Turning What if on or off makes no move,** and neither records nor restarts a night. That a night then goes just the same is only tested.
-- **Pressing a row or Back to now makes no move,** and neither records nor restarts a night. Which presses and moves end looking back, and that a door or a hook is then no move, are proved of the rules. That the page follows those rules is only tested.
-- **The page starts a half-played night over only if the player has said yes** to a question. What that question says is only tested.
+- **The diary keeps each night's best stars and latest attempt.** Saving a night never loses a saved move, and changes no other night. A tab that has missed some of a night's saved moves can't add to it or start it over, so a move made there before it catches up is dropped.
+- **A half-played night is only started over if you've said yes** to a question. What the question says is only tested. That a yes does start it over isn't proved, and it doesn't if another tab has made a move since you were asked (see REVIEWS.md).
 
 These are only tested:
 
