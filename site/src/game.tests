@@ -1,5 +1,7 @@
 import test_tabs { BrowserTab, css, wait }
-import ./helpers { basils_night, chalk, choose_night, open_game, readings, ribbon, swing, tally }
+import ./helpers {
+  basils_night, chalk, choose_night, open_game, readings, ribbon, shut_doors, swing, tally,
+}
 
 with test_tabs
 
@@ -174,9 +176,10 @@ test "opening a friend's link doesn't cost a half-played night" {
   expect tally(tab) == ["1", "0", "12:01"] and readings(tab) == ["A: Steady, blowing west"]
 }
 
+const question = "Give up your Monday night?"
+
 test "a link asks only if it would cost a half-played night, and opens its storm on a yes" {
   set_time_limit(120s)
-  question = "Give up your Monday night?"
   tab = open_game(basils_night)
   swing(tab, 1)
   tab.visit(basils_night)
@@ -194,6 +197,76 @@ test "a link asks only if it would cost a half-played night, and opens its storm
   chalk(tab, "Basil")
   tab.click("Knock on 1 door")
   expect tab.is_visible("A perfect round")
+}
+
+// The first tab has hung a ribbon in storm 2, and the second is asking whether to start storm 3.
+fn with_question_showing() -> (BrowserTab, BrowserTab) {
+  first = open_game(basils_night)
+  ribbon(first, "A")
+  second = open_game("/?night=monday&storm=3")
+  expect second.is_visible(question)
+  (first, second)
+}
+
+fn answer(tab: BrowserTab, button: Str) {
+  tab.click(button)
+  wait(1s)
+}
+
+fn is_unplayed_storm_3(tab: BrowserTab) -> Bool {
+  tally(tab) == ["1", "1", "12:00"]
+    and shut_doors(tab).is_empty()
+    and tab.count(css(".notebook .level")) == 0
+    and copied_link(tab).ends_with("storm=3")
+}
+
+test "a yes opens the shared storm in both tabs, and keeps the stars that were earned meanwhile" {
+  set_time_limit(120s)
+  (first, second) = with_question_showing()
+  chalk(first, "Basil")
+  first.click("Knock on 1 door")
+  expect first.is_visible("A perfect round") and tally(first)[2] == "12:01"
+  answer(second, "Start the new storm")
+  for tab in [first, second] {
+    expect is_unplayed_storm_3(tab)
+      and tab.name_of(css("[title=Monday] + .stars")) == "3 of 3 stars"
+  }
+
+  chalk(second, "Dev")
+  second.click("Knock on 1 door")
+  expect second.is_visible("A perfect round")
+}
+
+test "after a move in another tab, a yes opens the shared storm, and a no keeps that move" {
+  set_time_limit(120s)
+  says_yes = each(true, false)
+  (first, second) = with_question_showing()
+  swing(first, 1)
+  answer(second, if says_yes { "Start the new storm" } else { "Keep my night" })
+  for _ in 0..2 {
+    if says_yes {
+      expect is_unplayed_storm_3(second)
+    } else {
+      expect tally(second)[2] == "12:02" and shut_doors(second) == ["1"]
+      expect copied_link(second).ends_with(basils_night)
+    }
+
+    second.reload()
+  }
+}
+
+test "a yes asks again about a third storm, and keeps the shared storm's own moves" {
+  set_time_limit(120s)
+  storm = each(1, 3)
+  (first, second) = with_question_showing()
+  first.visit("/?night=monday&storm={storm}")
+  answer(first, "Start the new storm")
+  ribbon(first, "B")
+  answer(second, "Start the new storm")
+  expect second.is_visible(question) == (storm == 1)
+  if storm == 1 { answer(second, "Keep my night") }
+  expect tally(second)[2] == "12:01" and second.texts(css(".hook[aria-pressed=true]")) == ["B"]
+  expect copied_link(second).ends_with("storm={storm}")
 }
 
 test "a copied link gives a friend the same puzzle, unplayed" {
