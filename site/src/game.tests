@@ -1,7 +1,10 @@
+import json
 import test_tabs { BrowserTab, css, wait }
 import ./helpers {
   basils_night, chalk, choose_night, open_game, readings, ribbon, shut_doors, swing, tally,
 }
+import ./rules/diary { Attempt, Diary }
+import ./rules/round { Move }
 
 with test_tabs
 
@@ -267,6 +270,42 @@ test "a yes asks again about a third storm, and keeps the shared storm's own mov
   if storm == 1 { answer(second, "Keep my night") }
   expect tally(second)[2] == "12:01" and second.texts(css(".hook[aria-pressed=true]")) == ["B"]
   expect copied_link(second).ends_with("storm={storm}")
+}
+
+const ways_to_play: List<List<Move>> = [
+  [],
+  [:ribbon(0), :swing(0)],
+  [:swing(1)],
+  [:ribbon(0), :chalk(1), :knock],
+]
+
+test "whatever becomes of the night meanwhile, a yes gets the shared storm or another question" {
+  set_time_limit(240s)
+  (storm, is_heard) = (each(1, 2, 3), each(true, false))
+  for index, moves in ways_to_play {
+    tab = open_game(basils_night, browser: "{index}")
+    ribbon(tab, "A")
+    tab.visit("/?night=monday&storm=3")
+    meanwhile = Attempt { night: :monday, storm, moves }
+    var kept = Diary()
+    kept.record(meanwhile, 2)
+    tab.store(:local, "diary", json.encode(kept), is_heard: is_heard)
+    answer(tab, "Start the new storm")
+
+    // The yes was about storm 2, so it can't cost a half-played storm 1.
+    expect tab.is_visible(question) == (storm == 1 and meanwhile.is_half_played())
+    if tab.is_visible(question) {
+      expect tab.stored(:local, "diary") == json.encode(kept)
+      answer(tab, "Start the new storm")
+    }
+
+    shared = if storm == 3 { meanwhile } else { Attempt { night: :monday, storm: 3 } }
+    expect tally(tab)[2] == "12:0{shared.replay().minutes}"
+      and copied_link(tab).ends_with("storm=3")
+    written = json.decode<Diary>(tab.stored(:local, "diary") else "")
+    expect written.attempt(:monday) == shared and written.best(:monday) >= 2
+    tab.close()
+  }
 }
 
 test "a copied link gives a friend the same puzzle, unplayed" {
