@@ -34,7 +34,7 @@ Only notes made before the knock count, so playing on or reloading never changes
 - Chalk and the switch leave you looking back. A press on a door or a hook only brings you back to now. Asking the cat or knocking brings you back, and then acts as ever.
 - A reload, another night or storm, or any move but chalk from another tab also ends it. Other tabs don't look back with you.
 
-The browser keeps each night's moves and best stars. Two tabs on the same night show the same attempt, and either can go on with it. The link button copies the address of the very puzzle that you're on. Following such a link replaces any other attempt at that night, and asks first if that's half played.
+The browser keeps each night's moves and best stars. Two tabs on the same night show the same attempt, and either can go on with it. The link button copies the address of the very puzzle that you're on. Following such a link replaces any other attempt at that night, and asks first if that's half played. A yes holds however far another tab has taken that storm meanwhile. If the night has become a third storm that's half played, you're asked again, and if it has become the link's own, that keeps its moves. Reloading while the question shows counts as "Keep my night".
 
 A link is broken if it has a `night` or a `storm`, but the two don't name a puzzle. The page then opens the latest night, or a fresh Monday, and says so once, in a notice that stays until it's dismissed. A broken link saves nothing.
 
@@ -62,8 +62,9 @@ These rules are proved. The proofs are about what the game works out, so it's on
 - **The knock's words are fair.** They rest on the notes made before the knock, which no later move changes. "Settled" is said only of a right answer that nothing else fitted, and "lucky" only of a right answer. A wrong one is shown its oldest clash, or else its wrong count, or else a test that really would have told. It's only tested that a lucky knock's number is exact, that a settled night is never called lucky, and that the test shown has the fewest and lowest-numbered shut doors.
 - **Each move does and costs what it says.** Swinging a door or hanging a ribbon takes one minute, asking the cat takes two, and all else is free. Before the knock, no note or advice comes free. After it, the chalk and the clock can't change. No more ribbons hang than the night allows.
 - **Stars are earned just as described above,** and there are none before the knock. So only the right answer earns two, and it earns three just when it's in time.
-- **The diary keeps each night's best stars and latest attempt.** Saving a night never loses a saved move, and changes no other night. A tab that has missed some of a night's saved moves can't add to it or start it over, so a move made there before it catches up is dropped.
-- **A half-played night is only started over if you've said yes** to a question. What the question says is only tested. That a yes does start it over isn't proved, and it doesn't if another tab has made a move since you were asked (see REVIEWS.md).
+- **The diary keeps each night's best stars and latest attempt.** Saving a night never loses a saved move, and changes no other night. A tab that has missed some of a night's saved moves can't add to it or start another storm, so such a press there is dropped, and the tab catches up.
+- **A half-played night is only started over if you've said yes** to a question. What the question says is only tested.
+- **A link gets you its puzzle, or else a question, and costs no star.** Whatever the diary holds by then, it either takes the link's storm, with any moves that storm already had, or stays as it was because a half-played storm that you haven't agreed to give up is in the way. That the page then asks, and passes your yes on for the right storm, is only tested.
 
 These are only tested:
 

@@ -96,7 +96,32 @@ task use_up_link {
 
   save()
   router.replace("/")
-  if linked.storm != @attempt.storm { start_over(linked.storm) }
+  await follow_link(linked.night, linked.storm)
+}
+
+// Another tab may change the night while the question shows, so each yes goes back to the diary.
+fn follow_link(night: Night, storm: Storm) {
+  var in_the_way = try_link(night, storm, none)
+  while in_the_way is not none {
+    if not await agrees_to_give_up(night) { return }
+    in_the_way = try_link(night, storm, in_the_way)
+  }
+}
+
+fn try_link(night: Night, storm: Storm, agreed: Storm?) -> Storm? {
+  in_the_way = @saved.change(kept => kept.follow_link(night, storm, agreed))
+  catch_up()
+  in_the_way
+}
+
+fn agrees_to_give_up(night: Night) -> Bool {
+  await dialog.confirm(
+    "Give up your {night.day} night?",
+    detail: "You’re partway through another storm in this house. Its notebook and chalk would be lost.",
+    accept: "Start the new storm",
+    decline: "Keep my night",
+    is_destructive: true,
+  )
 }
 
 fn say_link_is_broken() {
@@ -120,28 +145,12 @@ pub fn go_to(night: Night) {
 
 // Many storms open the same windows, so this looks for one that doesn't.
 pub fn another_storm() {
+  given_up = @attempt
+  if given_up.is_half_played() { panic("another storm is only offered after the knock") }
   var next = fresh_attempt(@tonight.night)
   while next.replay().repeats(@tonight) { next = fresh_attempt(@tonight.night) }
-  start_over(next.storm)
-}
-
-action start_over(storm: Storm) {
-  skip if running
-
-  given_up = @attempt
-  if given_up.is_half_played() and not await agrees_to_give_up(given_up.night) { return }
-  @saved.change(kept => kept.start_over(given_up, storm))
+  @saved.change(kept => kept.start_over(given_up, next.storm))
   catch_up()
-}
-
-fn agrees_to_give_up(night: Night) -> Bool {
-  await dialog.confirm(
-    "Give up your {night.day} night?",
-    detail: "You’re partway through another storm in this house. Its notebook and chalk would be lost.",
-    accept: "Start the new storm",
-    decline: "Keep my night",
-    is_destructive: true,
-  )
 }
 
 fn show(chosen: Attempt) {

@@ -90,6 +90,54 @@ pub fn Diary.start_over(edit self, given_up: Attempt, storm: Storm) {
   if @is_within(given_up) { @put(Attempt { night: given_up.night, storm }, 0) }
 }
 
+// Opens a link's storm, whatever has become of its night. `agreed` is the storm that the player has
+// agreed to give up. If any other is half played, this returns it, for them to be asked about.
+pub fn Diary.follow_link(edit self, night: Night, storm: Storm, agreed: Storm?) -> Storm? {
+  // The player gets the puzzle, or else nothing changes and there's a new question to ask.
+  claim if result is some(in_the_way) {
+    identical(self, old self)
+      and in_the_way != storm
+      and agreed != in_the_way
+      and @attempt(night) is some(kept)
+      and kept.storm == in_the_way
+      and kept.is_half_played()
+  } else {
+    @attempt(night)?.storm == storm and @latest() == @attempt(night)
+  }
+
+  // The link's own storm keeps its moves, and any other gives way to an unplayed one.
+  claim if result is none {
+    @attempt(night)
+      == if (old self).attempt(night)?.storm == storm {
+        (old self).attempt(night)
+      } else {
+        some(Attempt { night, storm })
+      }
+  }
+
+  // No half-played storm is lost without a yes to that very storm.
+  claim if (old self).attempt(night) is some(was) {
+    @attempt(night) == was or agreed == was.storm or was.moves.is_empty() or was.moves.has(:knock)
+  }
+
+  // No star is lost, and no other night changes.
+  claim every other: Night {
+    @best(other) == (old self).best(other)
+      and (other == night or @entry(other) == (old self).entry(other))
+  }
+
+  kept = @attempt(night) else Attempt { night, storm }
+  if kept.storm == storm {
+    @record(kept, 0)
+  } else if kept.is_half_played() and agreed != kept.storm {
+    return kept.storm
+  } else {
+    @start_over(kept, storm)
+  }
+
+  none
+}
+
 fn Diary.put(edit self, attempt: Attempt, stars: Stars) {
   best = max(stars, @best(attempt.night))
   @entries.retain(entry => entry.attempt.night != attempt.night)
