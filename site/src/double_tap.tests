@@ -1,0 +1,81 @@
+import test_tabs { BrowserTab, css, wait }
+import ./helpers { basils_night, chalk, open_game, tally }
+
+with test_tabs
+
+table Button    | label: Str {
+  yes           | "Start the new storm"
+  no            | "Keep my night"
+  close_help    | "Back to the corridor"
+  dismiss       | "Dismiss"
+  another_storm | "Another storm"
+  next_night    | "On to Thursday"
+  week_day      | "Tue 0 of 3 stars"
+}
+
+fn with_button_showing(button: Button, width: Int, height: Int, browser: Str) -> BrowserTab {
+  tab = open_game("/?night=wednesday&storm=2", browser: browser)
+  tab.resize(width, height)
+  wait(500ms)
+  chalk(tab, "Ada")
+  match button {
+    :yes | :no => tab.visit("/?night=wednesday&storm=3")
+    :close_help => tab.click("How to play")
+    :dismiss => tab.visit("/?storm=3")
+    :another_storm | :next_night => tab.click("Knock on 1 door")
+    :week_day => {}
+  }
+
+  wait(1s)
+  tab
+}
+
+// Presses where the pointer is, and says whether that changed the page or the diary.
+fn press_changes(tab: BrowserTab, pause: Duration) -> Bool {
+  before = (tab.screen(), tab.stored(:local, "diary"))
+  tab.pointer_down()
+  tab.pointer_up()
+  wait(pause)
+  (tab.screen(), tab.stored(:local, "diary")) != before
+}
+
+// A frame a second stands for a slow phone, which is still drawing when the second tap comes.
+test "a double tap that starts a night or closes a dialog does just what one tap does" {
+  set_time_limit(240s)
+  button = Button.all[each(0..Button.all.size)]
+  var later_changes = 0
+  for (width, height) in [(360, 740), (375, 553), (568, 320)] {
+    for share in [0.15, 0.5, 0.85] {
+      tab = with_button_showing(button, width, height, "{width} {share}")
+      box = tab.bounding_box(button.label)
+      if not tab.is_visible(css("dialog")) {
+        tab.scroll_by(css("html"), 0.0, box.y - share * F64(height))
+      }
+
+      tab.set_frame_rate(1)
+      tab.point_at(button.label, share * box.width, share * box.height)
+      expect press_changes(tab, 700ms)
+      expect not press_changes(tab, 250ms)
+      wait(2s)
+      if press_changes(tab, 250ms) { later_changes += 1 }
+      tab.close()
+    }
+  }
+
+  // So there was something to hit, and it can be hit later. Only the week stays under the finger.
+  expect (later_changes > 0) == (button != :week_day)
+}
+
+test "a double tap outside the rules closes them, and leaves the hook behind alone" {
+  tab = open_game(basils_night)
+  hook = tab.bounding_box("Ribbon on hook A")
+  tab.click("How to play")
+  wait(1s)
+  rules = tab.bounding_box(css("dialog"))
+  expect not hook.overlaps(rules)
+  tab.set_frame_rate(1)
+  tab.point_at(css("dialog"), hook.x + 10.0 - rules.x, hook.y + 10.0 - rules.y)
+  expect press_changes(tab, 700ms) and not tab.is_visible(css("dialog"))
+  expect not press_changes(tab, 2s)
+  expect press_changes(tab, 250ms) and tally(tab)[2] == "12:01"
+}
