@@ -34,12 +34,14 @@ Only notes made before the knock count, so playing on or reloading never changes
 - Chalk and the switch leave you looking back. A press on a door or a hook only brings you back to now. Asking the cat or knocking brings you back, and then acts as ever.
 - A reload, another night or storm, or any move but chalk from another tab also ends it. Other tabs don't look back with you.
 
+**A double tap** is a second press within 40 pixels of the first, before the screen has shown what the first did for half a second. If the first was on "Another storm", "On to…", a dialog or a toast, the second is ignored, by finger or by mouse. The week's days need no such rule, since they stay under the finger. Quick presses on a door, a hook or a bedroom all count.
+
 The browser keeps each night's moves and best stars. Two tabs on the same night show the same attempt, and either can go on with it. The link button copies the address of the very puzzle that you're on. Following such a link replaces any other attempt at that night, and asks first if that's half played. A yes holds however far another tab has taken that storm meanwhile. If the night has become a third storm that's half played, you're asked again, and if it has become the link's own, that keeps its moves. Reloading while the question shows counts as "Keep my night".
 
 A link is broken if it has a `night` or a `storm`, but the two don't name a puzzle. The page then opens the latest night, or a fresh Monday, and says so once, in a notice that stays until it's dismissed. A broken link saves nothing.
 
     stet run --watch    # serves the page
-    stet test           # runs the tests, which need Chromium
+    stet test --scripts # runs the tests, which need Chromium
     stet prove          # proves the claims
     stet release        # writes the site to site/dist
 
@@ -82,6 +84,7 @@ These are only tested:
 - The round on the screen is the one that its saved moves give.
 - Each house is whole on eight screens, from 568 by 320 to 1280 by 720. No label there is covered or cut off, even with ¼ or 3+ at any hook that can show it, and a press on one goes to its own door, hook or bedroom. School House is still whole after the knock.
 - On those screens, pressing a row leaves each house whole and in view, at the size that it was, with the longest notice beside or beneath it and no label covered. "Not read" is only tried at School House's hooks.
+- A double tap on a button that starts a night or closes a dialog does just what one tap does, at nine places for each. Three of those buttons are also tapped with the processor slowed four times.
 - A broken link leaves the diary as it was, and its notice comes into a live region after the page is drawn. No real screen reader has been tried.
 - Reading the floor plans, saving, links, and all else that the page draws and says.
 
@@ -96,7 +99,10 @@ These are checked at run time: a round won't start in a house with no fair place
 | rules/ | The game, with no vars or views. Start at houses.stet for the floor plans, air.stet for the drafts and round.stet for the moves. what_if.stet tries the chalk against the notes, looking_back.stet shows a row's doors, and hindsight.stet says what the knock teaches. promises.stet has the proofs that span several moves |
 | picture/ | The canvas. scene.stet draws each frame |
 | game.stet | The page's state, and saving it |
+| double_tap.stet | Dropping the second half of a double tap |
 | The rest | The views. controls.stet lays real buttons over the canvas, for keyboards and screen readers |
+
+The scripts in test/ drive the built page in Chromium, for what a page test can't arrange.
 
 Saves and links hold a storm's number, and not its windows. So changing a floor plan or the way that windows are chosen changes which puzzle they name, and rules/diary.tests then fails. Links must keep their puzzles, so Wednesday and Friday stay as they are, though they open the same bedrooms for 7,411 of the 9,999 numbers.
 

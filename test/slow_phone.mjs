@@ -42,7 +42,9 @@ await withTab([], async tab => {
     ["Another storm", "saturday", 320], ["Another storm", "saturday", 440],
   ]) {
     await tab.visitAsNewcomer("/?night=saturday&storm=2")
-    await tab.press("Chalk Ada’s room", "Knock on 1 door")
+
+    // The notebook makes the page long enough to scroll that far.
+    await tab.press("Ribbon on hook A", "Door 1 open", "Door 2 open", "Chalk Ada’s room", "Knock on 1 door")
     const button = await tab.box(label)
     await tab.run(down => scrollBy(0, down), button.y + button.height / 2 - height)
     await tab.settle()

@@ -5,6 +5,7 @@ import widgets/dialog
 import widgets/tabs
 import widgets/toasts
 import widgets/tooltips
+import ./double_tap
 import ./game
 import ./help { Help }
 import ./notice { Notice }
@@ -20,7 +21,7 @@ claim before Diary.start_over(_, given_up, _) {
 }
 
 view Page() {
-  <main class="dark" class.has-notice={game.recalled is not none}>
+  <main class="dark" class.has-notice={game.recalled is not none} on.mount={double_tap.drop_second_taps()}>
     <header id="top" tabindex="-1">
       <h1>"Snow in the Dormitory"</h1>
       <Week/>

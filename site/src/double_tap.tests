@@ -13,9 +13,9 @@ table Button    | label: Str {
   week_day      | "Tue 0 of 3 stars"
 }
 
-fn with_button_showing(button: Button, width: Int, height: Int, browser: Str) -> BrowserTab {
-  tab = open_game("/?night=wednesday&storm=2", browser: browser)
-  tab.resize(width, height)
+fn bring_up(tab: BrowserTab, button: Button) {
+  tab.store(:local, "diary", none)
+  tab.visit("/?night=wednesday&storm=2")
   wait(500ms)
   chalk(tab, "Ada")
   match button {
@@ -27,7 +27,6 @@ fn with_button_showing(button: Button, width: Int, height: Int, browser: Str) ->
   }
 
   wait(1s)
-  tab
 }
 
 // Presses where the pointer is, and says whether that changed the page or the diary.
@@ -39,26 +38,25 @@ fn press_changes(tab: BrowserTab, pause: Duration) -> Bool {
   (tab.screen(), tab.stored(:local, "diary")) != before
 }
 
-// A frame a second stands for a slow phone, which is still drawing when the second tap comes.
 test "a double tap that starts a night or closes a dialog does just what one tap does" {
   set_time_limit(240s)
   button = Button.all[each(0..Button.all.size)]
+  tab = open_game("/")
   var later_changes = 0
   for (width, height) in [(360, 740), (375, 553), (568, 320)] {
+    tab.resize(width, height)
     for share in [0.15, 0.5, 0.85] {
-      tab = with_button_showing(button, width, height, "{width} {share}")
+      bring_up(tab, button)
       box = tab.bounding_box(button.label)
       if not tab.is_visible(css("dialog")) {
         tab.scroll_by(css("html"), 0.0, box.y - share * F64(height))
       }
 
-      tab.set_frame_rate(1)
       tab.point_at(button.label, share * box.width, share * box.height)
-      expect press_changes(tab, 700ms)
+      expect press_changes(tab, 200ms)
       expect not press_changes(tab, 250ms)
-      wait(2s)
+      wait(1s)
       if press_changes(tab, 250ms) { later_changes += 1 }
-      tab.close()
     }
   }
 
@@ -73,9 +71,8 @@ test "a double tap outside the rules closes them, and leaves the hook behind alo
   wait(1s)
   rules = tab.bounding_box(css("dialog"))
   expect not hook.overlaps(rules)
-  tab.set_frame_rate(1)
   tab.point_at(css("dialog"), hook.x + 10.0 - rules.x, hook.y + 10.0 - rules.y)
-  expect press_changes(tab, 700ms) and not tab.is_visible(css("dialog"))
+  expect press_changes(tab, 200ms) and not tab.is_visible(css("dialog"))
   expect not press_changes(tab, 2s)
   expect press_changes(tab, 250ms) and tally(tab)[2] == "12:01"
 }

@@ -64,7 +64,7 @@ pub view Outcome() {
       }
     </ul>
     <LookBack key={game.rounds_begun}/>
-    <div class="row">
+    <div class="row starts-night">
       if game.tonight.night.next() is some(next) {
         <button class.primary={@stars >= 2} on.click={move_on(event, next)}>
           "On to {next.day}"

@@ -29,6 +29,7 @@ function connect(chromium) {
 
   return (method, params = {}, sessionId) => new Promise((resolve, reject) => {
     waiting.set(++sent, ({ result, error }) => error ? reject(Error(`${method}: ${error.message}`)) : resolve(result))
+    setTimeout(() => reject(Error(`${method} got no answer: ${JSON.stringify(params)}`)), 60_000).unref()
     chromium.stdio[3].write(JSON.stringify({ id: sent, method, params, sessionId }) + "\0")
   })
 }
@@ -40,7 +41,7 @@ export async function withTab(flags, steps) {
   const sandbox = process.env.STET_NO_BROWSER_SANDBOX ? ["--no-sandbox"] : []
   const chromium = spawn(
     process.env.CHROME_PATH ?? "chromium",
-    ["--headless", "--remote-debugging-pipe", `--user-data-dir=${profile}`, ...sandbox, ...flags],
+    ["--headless", "--remote-debugging-pipe", "--disable-back-forward-cache", `--user-data-dir=${profile}`, ...sandbox, ...flags],
     { stdio: ["ignore", "ignore", "ignore", "pipe", "pipe"] },
   )
   const exit = once(chromium, "exit")
@@ -50,7 +51,7 @@ export async function withTab(flags, steps) {
     const { sessionId } = await send("Target.attachToTarget", { targetId, flatten: true })
     await steps(new Tab(`http://127.0.0.1:${server.address().port}`, send, sessionId))
   } finally {
-    send("Browser.close")
+    chromium.kill()
     await exit
     server.close()
     await rm(profile, { recursive: true, maxRetries: 5 })
@@ -90,7 +91,6 @@ class Tab {
   }
 
   async visitAsNewcomer(address) {
-    await this.send("Page.navigate", { url: "about:blank" })
     await this.send("Storage.clearDataForOrigin", { origin: this.origin, storageTypes: "local_storage" })
     await this.visit(address)
   }
