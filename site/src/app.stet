@@ -21,7 +21,11 @@ claim before Diary.start_over(_, given_up, _) {
 }
 
 view Page() {
-  <main class="dark" class.has-notice={game.recalled is not none} on.mount={double_tap.drop_second_taps()}>
+  <main
+    class="dark"
+    class.has-notice={game.recalled is not none}
+    on.mount={double_tap.drop_second_taps()}
+  >
     <header id="top" tabindex="-1">
       <h1>"Snow in the Dormitory"</h1>
       <Week/>

@@ -1,6 +1,7 @@
 import test_tabs { BrowserTab, css, wait }
 import ./helpers {
-  chalk, choose_night, notice, open_game, press_row, readings, ribbon, row, screens, swing,
+  chalk, choose_night, notice, open_game, press_row, readings, ribbon, row, screens, shut_doors,
+  swing, tally,
 }
 import ./rules/helpers as rule_helpers { every_storm, windows_of }
 import ./rules/houses { Night }
@@ -229,6 +230,30 @@ test "a tag that says Not read covers no label, at any of School House's hooks" 
   press_row(tab, "none")
   expect readings(tab) == hooks.map(hook => "{hook}: Not read")
   expect_every_label_clear(tab)
+}
+
+test "on a page zoomed to 400%, a click on a label goes to its own door or bedroom" {
+  set_time_limit(120s)
+  tab = open_game("/?night=sunday&storm=77")
+
+  // A page test has no scroll bar, which would take 15 pixels.
+  tab.resize(each(320, 305), 256)
+  wait(500ms)
+  for label in [css(".door span", text: "6"), css(".name", text: "Cleo")] { tab.click(label) }
+  expect shut_doors(tab) == ["6"] and tally(tab)[2] == "12:01"
+  expect tab.texts(css(".bedroom[aria-pressed=true]")) == ["Cleo"]
+}
+
+test "on a phone's split screen, looking back shows the whole house and the notice" {
+  set_time_limit(120s)
+  (width, height) = each((360, 330), (412, 380))
+  tab = open_game("/?night=sunday&storm=77")
+  ribbon(tab, "A")
+  swing(tab, 1)
+  expect_whole_looking_back(tab, "none", width, height)
+  expect notice(tab) == "Looking back: no door shut."
+  tab.click("Back to now")
+  expect notice(tab) == ""
 }
 
 test "a toast keeps clear of the notice beside the picture" {
