@@ -1,7 +1,8 @@
+import random
 import test_tabs { BrowserTab, css, wait }
 import ./helpers {
   chalk, choose_night, notice, open_game, press_row, readings, ribbon, row, screens, shut_doors,
-  swing, tally,
+  swing, tally, tight_windows,
 }
 import ./rules/helpers as rule_helpers { every_storm, windows_of }
 import ./rules/houses { Night }
@@ -56,7 +57,7 @@ test "each house is whole on the screen, however a phone is held" {
 }
 
 fn expect_every_label_clear(tab: BrowserTab) {
-  for (width, height) in screens {
+  for (width, height) in screens.list() + tight_windows.list() {
     tab.resize(width, height)
     wait(250ms)
     expect_labels_clear(tab)
@@ -91,6 +92,35 @@ test "no label is covered or cut off, in any house on any screen" {
   tab.click(css(".knock button"))
   expect tab.count(css(".name small")) == house.bedrooms.size
   expect_every_label_clear(tab)
+}
+
+// Small sizes are drawn most often, since that's where room runs out.
+fn draw_size(edit dice: random.Rng, least: Int) -> Int { least + dice.below(1 + dice.below(900)) }
+
+test "in a window of any shape, each house is readable, and nothing scrolls sideways" {
+  set_time_limit(240s)
+  night = Night.all[each(0..7)]
+  house = night.plan()
+  tab = open_game("/?night={night.name}&storm=2")
+  for hook in 0..house.hooks.size { ribbon(tab, words.hook(hook)) }
+  for bedroom in 0..house.bedrooms.size { chalk(tab, words.sleeper(bedroom)) }
+  tab.click(css(".knock button"))
+  var dice = random.new(Int(night))
+  for _ in 0..30 {
+    (width, height) = (draw_size(edit dice, 305), draw_size(edit dice, 256))
+    tab.resize(width, height)
+    wait(250ms)
+    expect not tab.overflows_horizontally(css("html"))
+    expect_labels_clear(tab)
+    for bedroom in tab.bounding_boxes(css(".bedroom")) { expect bedroom.width >= 39.0 }
+
+    // A picture that's taller than the window has to move with the page.
+    before = tab.bounding_box(css("#scene"))
+    if before.height > F64(height) {
+      tab.scroll_by(css("html"), 0.0, if before.y < 0.0 { -50.0 } else { 50.0 })
+      expect tab.bounding_box(css("#scene")).y != before.y
+    }
+  }
 }
 
 // Enough storms and settings of the doors to show this level at every hook that can have it.

@@ -1,7 +1,7 @@
 import test_tabs { BoundingBox, BrowserTab, TestColor, css, wait }
 import ./helpers {
   basils_night, choose_night, color_near, open_game, press_row, readings, ribbon, screens, swing,
-  tally, with_door_1_shut,
+  tally, tight_windows, with_door_1_shut,
 }
 import ./picture/layout { Camera }
 import ./picture/vector { Vector }
@@ -145,7 +145,7 @@ test "a press on any number, letter or name goes to its own door, hook or bedroo
   night = Night.all[each(0..7)]
   tab = open_game("/?night={night.name}&storm=2")
   labels = tab.texts(css(".pin button > span"))
-  for (width, height) in screens {
+  for (width, height) in screens.list() + tight_windows.list() {
     tab.resize(width, height)
     wait(250ms)
     buttons = tab.bounding_boxes(css(".pin button"))

@@ -8,6 +8,10 @@ pub const screens = [
   (740, 360), (568, 320), (932, 430), (360, 740), (375, 553), (320, 450), (768, 1024), (1280, 720),
 ]
 
+// The windows that leave the picture least room, in each layout. The first is 320 by 256, less a
+// scroll bar.
+pub const tight_windows = [(305, 256), (324, 256), (345, 256), (568, 256)]
+
 // Opens a puzzle at a low frame rate, since every frame of a test has to be painted.
 pub fn open_game(address: Str, browser: Str = "tab") -> BrowserTab {
   tab = open_blank_tab(browser: browser)
