@@ -26,7 +26,7 @@ At the knock, the switch and all that it shows go. Whether or not it was on, the
 
 Only notes made before the knock count, so playing on or reloading never changes those words. Nights that were knocked before there were such words get them too. Luck costs no star.
 
-**Looking back.** Each notebook row's doors are a button, though the What if row has none. Pressing one shows the house with that row's doors, marks the row, and puts a notice by the picture, which scrolls into view if it must. It's free and isn't a move, so it changes no real door, ribbon, clock, note, advice, star, saved night or link.
+**Looking back.** Each notebook row's doors are a button, though the What if row has none. Pressing one shows the house with that row's doors, marks the row, and puts a notice by the picture, which scrolls into view if it must. In a window that's too low for both, the notice comes first. It's free and isn't a move, so it changes no real door, ribbon, clock, note, advice, star, saved night or link.
 
 - Ribbons stay on the hooks where they now hang. They and the tags follow the doors shown, and so do the imagined air, the What if row and the flakes. The What if line, its marks and the cat go by the night as it really is.
 - A ribbon may have no note for the doors shown. Its reading would be a test that nobody paid for, so until the knock it's only dotted in, and its tag says "Not read", or "?" on a small picture. After the knock it shows its real draft, which isn't noted.
@@ -83,6 +83,7 @@ These are only tested:
 - In a sample of storms, flakes reach every bedroom whose window is open, and keep out of the rest.
 - The round on the screen is the one that its saved moves give.
 - Each house is whole on eight screens, from 568 by 320 to 1280 by 720. No label there is covered or cut off, even with ¼ or 3+ at any hook that can show it, and a press on one goes to its own door, hook or bedroom. School House is still whole after the knock.
+- In a window of any shape from 320 by 256 up, the picture keeps enough room for its labels, and the page scrolls up and down if it must, but never sideways. That's tried for each house at 30 drawn sizes, and its labels and presses at the four tightest.
 - On those screens, pressing a row leaves each house whole and in view, at the size that it was, with the longest notice beside or beneath it and no label covered. "Not read" is only tried at School House's hooks.
 - A double tap on a button that starts a night or closes a dialog does just what one tap does, at nine places for each. Three of those buttons are also tapped with the processor slowed four times.
 - A broken link leaves the diary as it was, and its notice comes into a live region after the page is drawn. No real screen reader has been tried.
@@ -108,6 +109,6 @@ Saves and links hold a storm's number, and not its windows. So changing a floor 
 
 The page uses Stet's look, data_table, tabs, dialog, toasts, tooltips and icons. It leaves out these parts:
 
-- **zoomable,** since each house fits the screen whole, and is turned on its side on an upright phone. On one that's held sideways it takes the whole height, and the rest scrolls beside it.
+- **zoomable,** since each house fits the screen's width, and is turned on its side on an upright phone. On one that's held sideways, and is at least 568 pixels wide, it takes the whole height, and the rest scrolls beside it.
 - **toasts,** for the notice while looking back. That has to stay clear of the house, and go when the player comes back by any other way.
 - **shortcuts,** since every move is a button that Tab and Enter reach, and a stray key would cost a minute.

@@ -101,9 +101,17 @@ main dialog { border: 1px solid var(--trim); background: var(--panel) }
 .week button:hover { background: var(--panel) }
 .week button[aria-selected="true"] { background: var(--trim); color: white }
 
+/* The largest houses' labels need a picture of this size. In a lower window, the page scrolls. */
+main { --least-width: 20.5rem; --least-height: 16rem }
+
+/* Where a scroll bar could leave less than that width, they get the height to turn on their sides. */
+@media (max-width: 21.5rem) {
+  main { --least-height: 22.375rem }
+}
+
 @media (max-width: 52rem), (max-height: 30rem) and (orientation: landscape) {
-  main { height: auto; min-height: 0 }
-  .night { grid-template: "stage" min(max(24rem, 100svh - 14.5rem), 100svh - 5.75rem) "notice" "panel" / minmax(0, 1fr) }
+  main { --picture-height: min(max(24rem, 100svh - 14.5rem), 100svh - 5.75rem); height: auto; min-height: 0 }
+  .night { grid-template: "stage" max(var(--least-height), var(--picture-height)) "notice" "panel" / minmax(0, 1fr) }
   main > header { padding-inline: 0.75rem }
   .night > aside { border: 0; overflow: visible; padding: 0.75rem }
   h1 { font-size: 1.25rem }
@@ -112,8 +120,8 @@ main dialog { border: 1px solid var(--trim); background: var(--panel) }
 }
 
 /* On a phone held sideways, the picture takes the whole height, and the rest scrolls beside it. */
-@media (max-height: 30rem) and (orientation: landscape) {
-  main { --picture-width: calc(100% - clamp(15rem, 40%, 23rem)); padding-left: var(--picture-width) }
+@media (min-width: 35.5rem) and (max-height: 30rem) {
+  main { --picture-width: max(var(--least-width), 100% - clamp(15rem, 40%, 23rem)); padding-left: var(--picture-width) }
   .night { grid-template: "panel" / minmax(0, 1fr) }
   .night > .notice { position: fixed; inset: auto 0 0 var(--picture-width); z-index: 5 }
   :root:has(.looking-back) { padding-bottom: 5.5rem; scroll-padding-bottom: 5.5rem }

@@ -286,6 +286,31 @@ test "on a phone's split screen, looking back shows the whole house and the noti
   expect notice(tab) == ""
 }
 
+test "on a small picture, a hook that's pointed at doesn't cover its tag" {
+  tab = open_game("/?night=sunday&storm=77")
+  tab.resize(568, 256)
+  wait(500ms)
+  ribbon(tab, "A")
+  wait(500ms)
+  expect_labels_clear(tab)
+}
+
+test "in a window that's too low for both, a row brings the notice into view, clear of the house" {
+  set_time_limit(120s)
+  tab = open_game("/?night=sunday&storm=77")
+  ribbon(tab, "A")
+  swing(tab, 1)
+  for (width, height) in tight_windows {
+    tab.resize(width, height)
+    wait(250ms)
+    press_row(tab, "none")
+    shown = tab.bounding_box(css(".looking-back"))
+    expect 0.0 <= shown.y and shown.y + shown.height < F64(height) + 1.0
+    expect not shown.overlaps(tab.bounding_box(css("#scene")))
+    tab.click("Back to now")
+  }
+}
+
 test "a toast keeps clear of the notice beside the picture" {
   set_time_limit(120s)
   (width, height) = each((1280, 720), (568, 320))

@@ -68,6 +68,10 @@ button, button:hover { background: none }
 }
 
 .fitting:hover span { scale: 1.25 }
+
+/* On a small picture it has no room to grow. */
+.cramped .fitting:hover span { scale: none; filter: brightness(1.3) }
+
 .door span { border-radius: 0.2em; background: #e6cf9f; color: #2a1c10 }
 .door[aria-pressed="true"] span { border: 1px dashed #e6cf9f; background: #17222a; color: #f3e3c0 }
 .hook span { border: 2px solid var(--ribbon); border-radius: 50%; background: #241a24; color: #ffdcdc }
@@ -131,7 +135,8 @@ button, button:hover { background: none }
 }
 
 .vane.windy { background: #dbe7f8; color: #1b2a52 }
-.vane.north { top: 0.6rem }
-.vane.south { bottom: 0.6rem }
+.vane.north { top: var(--vane-margin, 0.6rem) }
+.vane.south { bottom: var(--vane-margin, 0.6rem) }
+.cramped .vane { --vane-margin: 0.2rem }
 .turned .vane { inset: 50% auto auto 0.2rem; translate: 0 -50%; writing-mode: vertical-rl }
 .turned .vane.north { left: auto; right: 0.2rem }

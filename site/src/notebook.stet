@@ -106,6 +106,9 @@ view RowButton(doors: Subset, label: Str) {
     // Beside the picture, the notice may have come up over the row. Beneath it, the picture wins.
     Window.scroll_into_view("row-{doors.bits}")
     Window.scroll_into_view("scene")
+
+    // In a window that's too low for both, the player has to see that they're looking back.
+    Window.scroll_into_view("notice")
   }
 
   <button

@@ -3,7 +3,7 @@ import ./game
 import ./words
 
 pub view Notice() {
-  <div class="notice" tabindex="-1" aria-live="polite" aria-atomic="true">
+  <div id="notice" class="notice" tabindex="-1" aria-live="polite" aria-atomic="true">
     if game.recalled is some(doors) {
       <div class="looking-back">
         <p>"Looking back: {words.setting(game.house, doors)}."</p>
