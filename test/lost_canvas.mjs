@@ -18,13 +18,14 @@ async function loseAndRestore(tab) {
   await Promise.all([sleep(1000), tab.settle()])
 }
 
-// The share of a canvas that has paint on it. It reads a copy, so the canvas stays on the GPU.
-function paintedShare(id) {
-  const canvas = document.getElementById(id)
-  const pen = new OffscreenCanvas(canvas.width, canvas.height).getContext("2d")
-  pen.drawImage(canvas, 0, 0)
-  const { data } = pen.getImageData(0, 0, canvas.width, canvas.height)
-  return data.filter((byte, at) => at % 4 === 3 && byte > 0).length / (data.length / 4)
+// The share of each canvas that has paint on it. It reads copies, so the canvases stay on the GPU.
+function paintedShares() {
+  return Object.fromEntries([...document.querySelectorAll("canvas")].map(canvas => {
+    const pen = new OffscreenCanvas(canvas.width, canvas.height).getContext("2d")
+    pen.drawImage(canvas, 0, 0)
+    const { data } = pen.getImageData(0, 0, canvas.width, canvas.height)
+    return [canvas.id, data.filter((byte, at) => at % 4 === 3 && byte > 0).length / (data.length / 4)]
+  }))
 }
 
 await withTab(withGpu, async tab => {
@@ -32,8 +33,31 @@ await withTab(withGpu, async tab => {
   await tab.visit("/?night=monday&storm=2")
   await tab.press("Ribbon on hook A", "Door 1 open")
   await loseAndRestore(tab)
-  assert.equal(await tab.run(paintedShare, "backdrop"), 1)
+  assert.equal((await tab.run(paintedShares)).backdrop, 1)
   assert.equal((await tab.texts(".tally dd"))[2], "12:02")
   assert.deepEqual(await tab.texts(".door[aria-pressed=false]"), ["1"])
   assert.deepEqual(await tab.texts(".tag .sr-only"), ["A: Still"])
 })
+
+// Every canvas has to come back, each time, whether or not it's painted on every frame. After two
+// losses Chromium gives up its GPU, so each pair gets a browser of its own.
+for (const motion of ["reduce", "no-preference"]) {
+  await withTab(withGpu, async tab => {
+    await tab.resize(568, 320)
+    await tab.emulate({ "prefers-reduced-motion": motion })
+    await tab.visit("/?night=monday&storm=2")
+    for (const presses of [["Ribbon on hook A", "Door 1 open", "none"], ["Tuesday", "Chalk Ada’s room"]]) {
+      await tab.press(...presses)
+      const night = () => tab.run(() => [document.body.innerText, localStorage.diary])
+      const [before, nightBefore] = [await tab.run(paintedShares), await night()]
+      await loseAndRestore(tab)
+
+      // The snow moves on meanwhile, so it covers a little more or less.
+      for (const [id, share] of Object.entries(await tab.run(paintedShares))) {
+        assert(Math.abs(share / before[id] - 1) < 0.1, `With motion "${motion}", #${id} went from ${before[id]} to ${share}`)
+      }
+
+      assert.deepEqual(await night(), nightBefore)
+    }
+  })
+}

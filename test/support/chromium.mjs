@@ -99,6 +99,10 @@ class Tab {
     return this.send("Emulation.setDeviceMetricsOverride", { width, height, mobile, deviceScaleFactor })
   }
 
+  emulate(media) {
+    return this.send("Emulation.setEmulatedMedia", { features: Object.entries(media).map(([name, value]) => ({ name, value })) })
+  }
+
   // Calls a function in the page, on the button that has this label.
   withButton(label, code) {
     return this.run(`label => (${code})([...document.querySelectorAll("button")].find(button =>
