@@ -86,6 +86,7 @@ These are only tested:
 - In a window of any shape from 320 by 256 up, the picture keeps enough room for its labels, and the page scrolls up and down if it must, but never sideways. That's tried for each house at 30 drawn sizes, and its labels and presses at the four tightest.
 - On those screens, pressing a row leaves each house whole and in view, at the size that it was, with the longest notice beside or beneath it and no label covered. "Not read" is only tried at School House's hooks.
 - A double tap on a button that starts a night or closes a dialog does just what one tap does, at nine places for each. Three of those buttons are also tapped with the processor slowed four times.
+- When the browser loses its canvases and restores them, the whole picture is back within a second, with or without reduced motion, and the night is as it was.
 - A broken link leaves the diary as it was, and its notice comes into a live region after the page is drawn. No real screen reader has been tried.
 - Reading the floor plans, saving, links, and all else that the page draws and says.
 

@@ -12,8 +12,14 @@ import ./picture/vector { Vector }
 var screen = Vector(900.0, 640.0)
 live camera = Camera(game.house, @screen)
 
+// A browser may lose its canvases, as when a graphics driver resets, and it restores them blank.
+var restorations = 0
+
+// Whatever it shows, a canvas has to be painted again when this changes.
+live surface = (@camera, @restorations)
+
 pub view Stage() {
-  <div class="stage" class.sideways={@camera.is_turned} on.mount={follow_size(element)}>
+  <div class="stage" class.sideways={@camera.is_turned} on.mount={follow_surface(element)}>
     <canvas id="backdrop" aria-hidden="true" on.mount={await keep_backdrop(element)}></canvas>
     <canvas
       id="scene"
@@ -26,21 +32,22 @@ pub view Stage() {
   </div>
 }
 
-fn follow_size(element: HTMLElement) {
+fn follow_surface(element: HTMLElement) {
+  element.on_contextrestored(_ => @restorations += 1, capture: true)
   ResizeObserver(_ => {
     box = element.get_bounding_client_rect()
     if box.width > 0.0 and box.height > 0.0 { @screen = Vector(box.width, box.height) }
   }).observe(element)
 }
 
-// What never moves has a canvas of its own, which is only painted for a new house or a new size.
+// What never moves has a canvas of its own, which is only painted for a new house or surface.
 fn keep_backdrop(canvas: HTMLCanvasElement) {
   loop {
-    painted = (game.tonight.night, @camera)
+    painted = (game.tonight.night, @surface)
     pen = brush.fresh_pen(canvas, @camera) else return
     grounds.paint(pen, game.house, @camera.in_sight())
     building.paint(pen, game.house)
-    await until (game.tonight.night, @camera) != painted
+    await until (game.tonight.night, @surface) != painted
   }
 }
 
@@ -66,6 +73,6 @@ fn animate(canvas: HTMLCanvasElement) {
 }
 
 fn next_change() {
-  painted = (game.attempt.moves.size, game.is_what_if_on, game.recalled, @camera)
-  await until (game.attempt.moves.size, game.is_what_if_on, game.recalled, @camera) != painted
+  painted = (game.attempt.moves.size, game.is_what_if_on, game.recalled, @surface)
+  await until (game.attempt.moves.size, game.is_what_if_on, game.recalled, @surface) != painted
 }
