@@ -1,5 +1,5 @@
 // Opens the built site in Chromium, for what Stet's page tests can't arrange, such as a slow
-// processor on a real clock, or lost canvases.
+// processor on a real clock, lost canvases or forced colors.
 import { spawn } from "node:child_process"
 import { once } from "node:events"
 import { mkdtemp, readFile, rm } from "node:fs/promises"
