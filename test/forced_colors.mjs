@@ -42,5 +42,20 @@ await withTab([], async tab => {
     assert.deepEqual(await stars(".week .stars"), week)
     await tab.press("Tuesday")
     assert.deepEqual(await stars(".week .stars"), week)
+
+    // Wherever stars are drawn, and however many, they have to show what their label says. Each of
+    // these knocks earns one more than the last.
+    const knocks = [[{ chalk: 0 }], [{ chalk: 0 }, { chalk: 1 }], [...Array(6).fill({ swing: 0 }), { chalk: 1 }], [{ chalk: 1 }]]
+    for (const [best, moves] of knocks.entries()) {
+      const entries = [
+        { attempt: { night: "tuesday", storm: 1, moves: [] }, best: 3 - best },
+        { attempt: { night: "monday", storm: 2, moves: [...moves, "knock"] }, best },
+      ]
+      await tab.run(diary => { localStorage.diary = diary }, JSON.stringify({ entries }))
+      await tab.visit("/")
+      const counts = await tab.run(() => [...document.querySelectorAll(".stars")].map(row => parseInt(row.ariaLabel)))
+      assert.deepEqual(counts, [best, 3 - best, 0, 0, 0, 0, 0, best])
+      assert.deepEqual(await stars(".stars"), counts.map(count => "★".repeat(count).padEnd(3, "☆")))
+    }
   }
 })
