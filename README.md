@@ -87,6 +87,7 @@ These are only tested:
 - On those screens, pressing a row leaves each house whole and in view, at the size that it was, with the longest notice beside or beneath it and no label covered. "Not read" is only tried at School House's hooks.
 - A double tap on a button that starts a night or closes a dialog does just what one tap does, at nine places for each. Three of those buttons are also tapped with the processor slowed four times.
 - When the browser loses its canvases and restores them, the whole picture is back within a second, with or without reduced motion, and the night is as it was.
+- With forced colors, light or dark, an earned star is solid and an unearned one hollow, in the outcome and across the week.
 - A broken link leaves the diary as it was, and its notice comes into a live region after the page is drawn. No real screen reader has been tried.
 - Reading the floor plans, saving, links, and all else that the page draws and says.
 

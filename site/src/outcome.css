@@ -27,3 +27,9 @@ ul { margin: 0; padding: 0; list-style: none }
 .stars, .stars span { display: flex; gap: 0.12em; color: #4a5680 }
 .stars :global(svg) { width: 1em; height: 1em; fill: currentColor }
 .stars .won { color: var(--lamp) }
+
+/* High contrast gives every star one color, so their shapes have to tell them apart. */
+@media (forced-colors: active) {
+  .stars, .stars span, .stars .won { color: inherit }
+  .stars span:not(.won) :global(svg) { fill: none }
+}
