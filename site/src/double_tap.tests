@@ -76,3 +76,24 @@ test "a double tap outside the rules closes them, and leaves the hook behind alo
   expect not press_changes(tab, 2s)
   expect press_changes(tab, 250ms) and tally(tab)[2] == "12:01"
 }
+
+test "a double tap on a yes doesn't answer the question that follows it" {
+  tab = open_game(basils_night)
+  chalk(tab, "Ada")
+  tab.visit("/?night=monday&storm=3")
+  third = `{"entries":[{"attempt":{"night":"monday","storm":1,"moves":[{"swing":0}]},"best":0}]}`
+  tab.store(:local, "diary", third)
+  tab.hover("Start the new storm")
+  for _ in 0..2 { _ = press_changes(tab, 200ms) }
+  expect tab.is_visible("Give up your Monday night?") and tab.stored(:local, "diary") == third
+}
+
+test "quick presses within a night all count, even just after a dialog has closed" {
+  tab = open_game(basils_night)
+  tab.click("How to play")
+  tab.click("Back to the corridor")
+  tab.double_click("Door 1 open")
+  tab.hover("Door 2 open")
+  for _ in 0..2 { expect press_changes(tab, 200ms) }
+  expect tally(tab)[2] == "12:04"
+}
