@@ -36,7 +36,7 @@ Only notes made before the knock count, so playing on or reloading never changes
 
 **A double tap** is a second press within 40 pixels of the first, before the screen has shown what the first did for half a second. If the first was on "Another storm", "On to…", a dialog or a toast, the second is ignored, by finger or by mouse. The week's days need no such rule, since they stay under the finger. Quick presses on a door, a hook or a bedroom all count.
 
-The browser keeps each night's moves and best stars. Two tabs on the same night show the same attempt, and either can go on with it. The link button copies the address of the very puzzle that you're on. Following such a link replaces any other attempt at that night, and asks first if that's half played. A yes holds however far another tab has taken that storm meanwhile. If the night has become a third storm that's half played, you're asked again, and if it has become the link's own, that keeps its moves. Reloading while the question shows counts as "Keep my night".
+The browser keeps each night's moves and best stars. Two tabs on the same night show the same attempt, and either can go on with it. The link button copies the address of the very puzzle that you're on. Following such a link replaces any other attempt at that night, and asks first if that's half played. A yes holds however far another tab has taken that storm meanwhile. If the night has become a third storm that's half played, you're asked again, and if it has become the link's own, that keeps its moves.
 
 A link is broken if it has a `night` or a `storm`, but the two don't name a puzzle. The page then opens the latest night, or a fresh Monday, and says so once, in a notice that stays until it's dismissed. A broken link saves nothing.
 
@@ -46,6 +46,14 @@ A link is broken if it has a `night` or a `storm`, but the two don't name a puzz
     stet release        # writes the site to site/dist
 
 It's written in Stet, whose pages are experimental. It has only been tried in Chromium.
+
+## Its limits
+
+- A diary that can't be read is set aside whole, and the week starts afresh.
+- A puzzle whose answer has been shown can still earn stars.
+- Reloading while a link's question shows counts as "Keep my night".
+- A broken link's message may cover things until it's dismissed.
+- The floor plan isn't described to a screen reader.
 
 ## The rules that it keeps
 

@@ -1,5 +1,7 @@
 # Reviews
 
+Bugs 1, 2, 3, 5 and 6 below have since been fixed. The owner has left bug 4 and the four questions as they are, and README.md lists them as limits.
+
 ## 2027-01-09, at da4d7f6
 
 Four bugs. None gives a wrong reading or loses a saved move.
