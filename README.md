@@ -72,7 +72,7 @@ These rules are proved. The proofs are about what the game works out, so it's on
 - **The knock's words are fair.** They rest on the notes made before the knock, which no later move changes. "Settled" is said only of a right answer that nothing else fitted, and "lucky" only of a right answer. A wrong one is shown its oldest clash, or else its wrong count, or else a test that really would have told. It's only tested that a lucky knock's number is exact, that a settled night is never called lucky, and that the test shown has the fewest and lowest-numbered shut doors.
 - **Each move does and costs what it says.** Swinging a door or hanging a ribbon takes one minute, asking the cat takes two, and all else is free. Before the knock, no note or advice comes free. After it, the chalk and the clock can't change. No more ribbons hang than the night allows.
 - **Stars are earned just as described above,** and there are none before the knock. So only the right answer earns two, and it earns three just when it's in time.
-- **The diary keeps each night's best stars and latest attempt.** Saving a night never loses a saved move, and changes no other night. A tab that has missed some of a night's saved moves can't add to it or start another storm, so such a press there is dropped, and the tab catches up.
+- **The diary keeps each night's best stars and latest attempt.** Saving a night never loses a saved move, and changes no other night. A tab that has missed some of a night's saved moves can't add to it or start another storm, so such a press there before it catches up is dropped.
 - **A half-played night is only started over if you've said yes** to a question. What the question says is only tested.
 - **A link gets you its puzzle, or else a question, and costs no star.** Whatever the diary holds by then, it either takes the link's storm, with any moves that storm already had, or stays as it was because a half-played storm that you haven't agreed to give up is in the way. That the page then asks, and passes your yes on for the right storm, is only tested.
 
