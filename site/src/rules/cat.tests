@@ -1,4 +1,4 @@
-import ./helpers { distinct_storms }
+import ./helpers { Step, distinct_storms, move_for, wander }
 import ./houses { Night }
 import ./round { Round, Storm }
 import ./verdict
@@ -41,7 +41,7 @@ test "advice is paid for once, and lasts until it has been followed" {
   expect game.advice is none
 }
 
-type Wandering = List<(Bool, u8)> where it.size <= 12
+type Wandering = List<Step> where it.size <= 12
 
 // The claims would let her take two minutes and say nothing, or name a test that tells nothing.
 test "whatever the player has tried, following the cat rules something out" (
@@ -50,12 +50,7 @@ test "whatever the player has tried, following the cat rules something out" (
   steps: Wandering,
 ) {
   set_time_limit(120s)
-  var game = Round(night, storm)
-  (doors, hooks) = (game.house.doors.size, game.house.hooks.size)
-  for (is_door, which) in steps {
-    game.play(if is_door { :swing(Int(which) % doors) } else { :ribbon(Int(which) % hooks) })
-  }
-
+  var game = wander(night, storm, steps)
   before = possibilities(game.house, night.open_windows, game.notes).size
   game.play(:ask_cat)
   advice = game.advice else panic("the cat is stumped")
@@ -80,11 +75,10 @@ test "wherever the player wanders, her test stands just while its reading is in 
 ) {
   set_time_limit(120s)
   var game = Round(night, storm)
-  (doors, hooks) = (game.house.doors.size, game.house.hooks.size)
-  for (is_door, which) in steps {
+  for step in steps {
     game.play(:ask_cat)
     advice = game.advice else panic("the cat is stumped")
-    game.play(if is_door { :swing(Int(which) % doors) } else { :ribbon(Int(which) % hooks) })
+    game.play(move_for(game.house, step))
     if advice is :watch(setting, hook) and readings_left(game, setting, hook).size == 1 {
       expect game.advice is none
     } else {

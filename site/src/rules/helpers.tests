@@ -1,15 +1,13 @@
 import random
 import ./houses { Night }
 import ./placement
-import ./round { Round, Storm }
+import ./plan { Plan }
+import ./round { Move, Round, Storm }
 import ./subset { Subset }
 
 // Finds out as a player would, by knocking.
 pub fn windows_of(night: Night, storm: Storm) -> Subset {
-  var game = Round(night, storm)
-  game.play(:chalk(0))
-  game.play(:knock)
-  game.revealed() else panic("the knock revealed nothing")
+  after(night, storm, [:chalk(0), :knock]).revealed() else panic("the knock revealed nothing")
 }
 
 // The windows for storms 1, 2 and so on. Starting every round would take minutes, so this judges
@@ -36,13 +34,24 @@ pub fn distinct_storms(night: Night) -> List<Storm> {
   storms
 }
 
-// Each step swings a door if it's true, and otherwise hangs or takes down a ribbon.
-pub fn wander(night: Night, storm: Storm, steps: [(Bool, u8)]) -> Round {
+// The round that these moves lead to.
+pub fn after(night: Night, storm: Storm, moves: [Move]) -> Round {
   var game = Round(night, storm)
-  (doors, hooks) = (game.house.doors.size, game.house.hooks.size)
-  for (is_door, which) in steps {
-    game.play(if is_door { :swing(Int(which) % doors) } else { :ribbon(Int(which) % hooks) })
-  }
+  for move in moves { game.play(move) }
 
   game
+}
+
+// A step swings a door if it's true, and otherwise hangs or takes down a ribbon. Its number says
+// which.
+pub type Step = (Bool, u8)
+
+pub fn move_for(house: Plan, step: Step) -> Move {
+  (is_door, which) = (step.0, Int(step.1))
+  if is_door { :swing(which % house.doors.size) } else { :ribbon(which % house.hooks.size) }
+}
+
+pub fn wander(night: Night, storm: Storm, steps: [Step]) -> Round {
+  house = night.plan()
+  after(night, storm, steps.map(step => move_for(house, step)))
 }

@@ -1,4 +1,4 @@
-import ./helpers { wander, windows_of }
+import ./helpers { Step, move_for, wander, windows_of }
 import ./houses { Night }
 import ./round { Move, Storm }
 
@@ -50,9 +50,9 @@ type Guess = right | fitting(u16) | wild(u16)
 test "hindsight agrees with a slow model, and no move after the knock changes it" (
   night: Night,
   storm: Storm,
-  steps: List<(Bool, u8)>,
+  steps: List<Step>,
   guess: Guess,
-  later: List<(Bool, u8)>,
+  later: List<Step>,
 ) {
   set_time_limit(120s)
   var game = wander(night, storm, steps)
@@ -71,10 +71,10 @@ test "hindsight agrees with a slow model, and no move after the knock changes it
   expected = slow_model(game, windows)
   game.play(:knock)
   expect look_back(game) == expected
-  for (is_door, which) in later {
-    game.play(if is_door { :swing(Int(which) % 8) } else { :ribbon(Int(which) % 6) })
-  }
 
+  // These are the largest house's moves, so some name a door or a hook that this one hasn't got.
+  largest = Night.sunday.plan()
+  for step in later { game.play(move_for(largest, step)) }
   for move in [Move.chalk(0), Move.ask_cat, Move.knock] { game.play(move) }
   expect look_back(game) == expected
 }

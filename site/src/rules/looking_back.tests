@@ -1,4 +1,4 @@
-import ./helpers { wander }
+import ./helpers { Step, wander }
 import ./houses { Night }
 import ./round { Storm }
 
@@ -35,7 +35,7 @@ test "a ribbon that never hung under the recalled doors has no reading until the
 test "looking back shows what swinging the doors back would, less what hasn't been paid for" (
   night: Night,
   storm: Storm,
-  steps: List<(Bool, u8)>,
+  steps: List<Step>,
   knocks: Bool,
 ) {
   set_time_limit(120s)

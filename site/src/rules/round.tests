@@ -1,45 +1,38 @@
 import ./air
-import ./helpers { distinct_storms }
-
-fn after(moves: [Move]) -> Round {
-  var game = Round(:tuesday, 1)
-  for move in moves { game.play(move) }
-
-  game
-}
+import ./helpers { Step, after, distinct_storms, move_for }
 
 test "a door or a ribbon takes a minute, but chalk and taking a ribbon down are free" {
-  expect after([:swing(0), :ribbon(1), :ribbon(1), :chalk(2), :swing(0)]).minutes == 3
+  expect after(:tuesday, 1, [:swing(0), :ribbon(1), :ribbon(1), :chalk(2), :swing(0)]).minutes == 3
 }
 
 test "with no ribbon to spare, the oldest one moves" {
-  expect after([:ribbon(1), :ribbon(0), :ribbon(2)]).ribbons == [0, 2]
+  expect after(:tuesday, 1, [:ribbon(1), :ribbon(0), :ribbon(2)]).ribbons == [0, 2]
 }
 
 test "the notebook has only what a ribbon has shown, and has it once" {
-  game = after([:swing(1), :ribbon(2), :swing(0), :swing(0)])
+  game = after(:tuesday, 1, [:swing(1), :ribbon(2), :swing(0), :swing(0)])
   expect game.notes.map(note => (note.doors.members(), note.hook)) == [([0, 2, 3], 2), ([2, 3], 2)]
 }
 
 test "there's no knocking until a door is chalked" {
-  expect not after([:chalk(3), :chalk(3), :knock]).has_knocked
-  expect after([:chalk(3), :knock]).has_knocked
+  expect not after(:tuesday, 1, [:chalk(3), :chalk(3), :knock]).has_knocked
+  expect after(:tuesday, 1, [:chalk(3), :knock]).has_knocked
 }
 
 test "a move that names nothing in the house is ignored" {
-  expect after([:swing(4), :swing(-1), :ribbon(3), :chalk(8), :chalk(99)]) == after([])
+  expect after(:tuesday, 1, [:swing(4), :swing(-1), :ribbon(3), :chalk(8), :chalk(99)])
+    == after(:tuesday, 1, [])
 }
 
 test "a ribbon never disagrees with its earlier note" (
   night: Night,
   storm: Storm,
-  steps: List<(Bool, u8)>,
+  steps: List<Step>,
 ) {
   set_time_limit(120s)
   var game = Round(night, storm)
-  (doors, hooks) = (game.house.doors.size, game.house.hooks.size)
-  for (is_door, which) in steps {
-    game.play(if is_door { :swing(Int(which) % doors) } else { :ribbon(Int(which) % hooks) })
+  for step in steps {
+    game.play(move_for(game.house, step))
     readings = ribbon.survey(game.house, game.windows, game.doors)
     for hook in game.ribbons { expect game.noted(game.doors, hook) == readings[hook] }
   }

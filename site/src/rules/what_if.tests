@@ -1,13 +1,6 @@
-import ./helpers { wander, windows_of }
+import ./helpers { Step, after, wander, windows_of }
 import ./houses { Night }
 import ./round { Move, Storm }
-
-fn after(night: Night, storm: Storm, moves: [Move]) -> Round {
-  var game = Round(night, storm)
-  for move in moves { game.play(move) }
-
-  game
-}
 
 fn imagine_now(game: Round) -> Imagined { imagine(game, game.doors) }
 
@@ -36,7 +29,7 @@ test "chalking another storm's windows imagines just what that storm's ribbons s
   night: Night,
   storm: Storm,
   other_storm: Storm,
-  steps: List<(Bool, u8)>,
+  steps: List<Step>,
 ) {
   set_time_limit(120s)
   var game = wander(night, storm, steps)
