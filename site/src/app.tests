@@ -1,8 +1,9 @@
 import random
 import test_tabs { BrowserTab, css, wait }
 import ./helpers {
-  chalk, choose_night, notice, open_game, press_row, readings, ribbon, row, screens, shut_doors,
-  swing, tally, tight_windows,
+  chalk, choose_night, fits_across, is_scrolled_into_view, is_within, knock_on, notice_text,
+  open_game, press_row, readings, resize, ribbon, row, screen_box, screens, shut_doors, swing,
+  tally, tight_windows,
 }
 import ./rules/helpers as rule_helpers { every_storm, windows_of }
 import ./rules/houses { Night }
@@ -23,16 +24,15 @@ test "the largest house and its notebook fit a phone and a laptop" {
   set_time_limit(120s)
   (width, height) = each((360, 740), (740, 360), (1280, 720))
   tab = open_game("/?night=sunday&storm=2")
-  tab.resize(width, height)
-  wait(500ms)
+  resize(tab, width, height)
   for hook in ["A", "B", "C", "D", "E", "F"] { ribbon(tab, hook) }
   expect not tab.overflows_horizontally(css("html"))
-  for box in tab.bounding_boxes(css(".notebook .level")) { expect box.x + box.width <= F64(width) }
+  for box in tab.bounding_boxes(css(".notebook .level")) {
+    expect fits_across(box, screen_box(width, height))
+  }
 
   picture = tab.bounding_box(css("#scene"))
-  for box in tab.bounding_boxes(css(".tag, .pin button")) {
-    expect picture.x <= box.x and box.x + box.width <= picture.x + picture.width
-  }
+  for box in tab.bounding_boxes(css(".tag, .pin button")) { expect fits_across(box, picture) }
 
   // A click fails if another control covers its target.
   for door in 1..=8 { swing(tab, door) }
@@ -45,21 +45,18 @@ test "each house is whole on the screen, however a phone is held" {
   for night in Night.all {
     choose_night(tab, night.day)
     for (width, height) in screens {
-      tab.resize(width, height)
-      wait(250ms)
+      resize(tab, width, height)
       expect not tab.overflows_horizontally(css("html"))
       for box in tab.bounding_boxes(css("#scene, .pin button, .vane")) {
-        expect 0.0 <= box.x and box.x + box.width <= F64(width)
-        expect 0.0 <= box.y and box.y + box.height <= F64(height)
+        expect is_within(box, screen_box(width, height))
       }
     }
   }
 }
 
-fn expect_every_label_clear(tab: BrowserTab) {
+fn try_labels_on_every_screen(tab: BrowserTab) {
   for (width, height) in screens.list() + tight_windows.list() {
-    tab.resize(width, height)
-    wait(250ms)
+    resize(tab, width, height)
     expect_labels_clear(tab)
   }
 }
@@ -69,10 +66,18 @@ fn expect_labels_clear(tab: BrowserTab) {
   picture = tab.bounding_box(css("#scene"))
   labels = tab.bounding_boxes(css(".name, .tag, .fitting span, .vane"))
   for index, label in labels {
-    expect picture.x <= label.x and label.x + label.width <= picture.x + picture.width
-    expect picture.y <= label.y and label.y + label.height <= picture.y + picture.height
+    expect is_within(label, picture)
     for other in labels[..index] { expect not label.overlaps(other) }
   }
+}
+
+// The sleepers whose windows are shut. A knock on them all gives every sleeper a fate.
+fn innocents(night: Night, storm: Int) -> List<Text> {
+  windows = windows_of(night, storm)
+  List
+    .filled_by(night.plan().bedrooms.size, bedroom => Int(bedroom))
+    .filter(bedroom => not windows.has(bedroom))
+    .map(bedroom => words.sleeper(bedroom))
 }
 
 // With a reading at every hook, and then with a fate beside every name, labels are at their
@@ -83,15 +88,12 @@ test "no label is covered or cut off, in any house on any screen" {
   house = night.plan()
   tab = open_game("/?night={night.name}&storm=2")
   for hook in 0..house.hooks.size { ribbon(tab, words.hook(hook)) }
-  for bedroom in 0..house.bedrooms.size {
-    if not windows_of(night, 2).has(bedroom) { chalk(tab, words.sleeper(bedroom)) }
-  }
-
+  for sleeper in innocents(night, 2) { chalk(tab, sleeper) }
   expect tab.count(css(".tag")) == house.hooks.size
-  expect_every_label_clear(tab)
+  try_labels_on_every_screen(tab)
   tab.click(css(".knock button"))
   expect tab.count(css(".name small")) == house.bedrooms.size
-  expect_every_label_clear(tab)
+  try_labels_on_every_screen(tab)
 }
 
 // Small sizes are drawn most often, since that's where room runs out.
@@ -103,13 +105,11 @@ test "in a window of any shape, each house is readable, and nothing scrolls side
   house = night.plan()
   tab = open_game("/?night={night.name}&storm=2")
   for hook in 0..house.hooks.size { ribbon(tab, words.hook(hook)) }
-  for bedroom in 0..house.bedrooms.size { chalk(tab, words.sleeper(bedroom)) }
-  tab.click(css(".knock button"))
+  knock_on(tab, List.filled_by(house.bedrooms.size, bedroom => words.sleeper(bedroom)))
   var dice = random.new(Int(night))
   for _ in 0..30 {
     (width, height) = (draw_size(edit dice, 305), draw_size(edit dice, 256))
-    tab.resize(width, height)
-    wait(250ms)
+    resize(tab, width, height)
     expect not tab.overflows_horizontally(css("html"))
     expect_labels_clear(tab)
     for bedroom in tab.bounding_boxes(css(".bedroom")) { expect bedroom.width >= 39.0 }
@@ -152,22 +152,17 @@ test "the two wide signs cover no label, at any hook that can show them" {
     tab = open_game("/?night={night.name}&storm={storm}", browser: "{storm} {doors.bits}")
 
     // The doors still work after the knock, when every name has grown by its fate.
-    windows = windows_of(night, storm)
-    for bedroom in 0..house.bedrooms.size {
-      if not windows.has(bedroom) { chalk(tab, words.sleeper(bedroom)) }
-    }
-
-    tab.click(css(".knock button"))
+    knock_on(tab, innocents(night, storm))
     for door in 0..house.doors.size {
       if not doors.has(door) { swing(tab, door + 1) }
     }
 
     // A tag in pencil is narrower, so the hooks with this level get their ribbons last.
-    shown = ribbons.survey(house, windows, doors)
+    shown = ribbons.survey(house, windows_of(night, storm), doors)
     hooks = List.filled_by(shown.size, hook => hook).sorted_by(hook => shown[hook].level == level)
     for hook in hooks { ribbon(tab, words.hook(hook)) }
     expect tab.count(css(".notebook .{level.name}")) > 0
-    expect_every_label_clear(tab)
+    try_labels_on_every_screen(tab)
     tab.close()
   }
 }
@@ -177,23 +172,20 @@ test "School House's tags count down from a gale to a trickle, and cover no labe
   tab = open_game("/?night=sunday&storm=77")
   for hook in ["A", "C"] { ribbon(tab, hook) }
   for (door, signs) in [(none, "2 3+"), (some(1), "1 2"), (some(8), "¼ ¼")] {
-    tab.resize(568, 320)
-    wait(250ms)
+    resize(tab, 568, 320)
     if door is some(number) { swing(tab, number) }
     expect tab.texts(css(".tag > [aria-hidden]")).join(" ") == signs
-    expect_every_label_clear(tab)
+    try_labels_on_every_screen(tab)
   }
 }
 
 test "on a phone held sideways, the house stays in view from the first ribbon to the knock" {
   set_time_limit(120s)
   tab = open_game("/?night=wednesday&storm=2")
-  tab.resize(740, 360)
-  wait(500ms)
+  resize(tab, 740, 360)
   picture = tab.bounding_box(css("#scene"))
   ribbon(tab, "A")
-  for sleeper in ["Cleo", "Finn", "Kofi"] { chalk(tab, sleeper) }
-  tab.click("Knock on 3 doors")
+  knock_on(tab, ["Cleo", "Finn", "Kofi"])
   expect tab.is_visible("A perfect round")
   expect tab.bounding_box(css("#scene")) == picture
   for box in tab.bounding_boxes(css("main > header, aside")) { expect not box.overlaps(picture) }
@@ -201,19 +193,15 @@ test "on a phone held sideways, the house stays in view from the first ribbon to
 
 // Presses a row, wherever the page has been scrolled to, and looks at what's then on the screen.
 fn expect_whole_looking_back(tab: BrowserTab, doors: Str, width: Int, height: Int) {
-  tab.resize(width, height)
-  wait(250ms)
+  resize(tab, width, height)
   before = tab.bounding_box(css("#scene"))
   press_row(tab, doors)
   (picture, shown) = (tab.bounding_box(css("#scene")), tab.bounding_box(css(".looking-back")))
   expect picture.width == before.width and picture.height == before.height
   expect not shown.overlaps(picture) and not shown.overlaps(tab.bounding_box(row(doors)))
   expect not tab.overflows_horizontally(css("html"))
-
-  // A browser scrolls by whole pixels.
   for box in tab.bounding_boxes(css("#scene, .looking-back, .looking-back *")) {
-    expect 0.0 <= box.x and box.x + box.width <= F64(width)
-    expect -1.0 < box.y and box.y + box.height < F64(height) + 1.0
+    expect is_scrolled_into_view(box, width, height)
   }
 
   expect_labels_clear(tab)
@@ -226,12 +214,12 @@ test "on a phone, a row brings the whole house into view, and coming back leaves
   ribbon(tab, "A")
   for door in [1, 8, 2] { swing(tab, door) }
   expect_whole_looking_back(tab, "1 8", width, height)
-  expect notice(tab) == "Looking back: doors 1 and 8 shut."
+  expect notice_text(tab) == "Looking back: doors 1 and 8 shut."
   expect tab.texts(css(".tag > [aria-hidden]")) == ["¼"]
   expect readings(tab) == ["A: Faint, blowing east"]
   picture = tab.bounding_box(css("#scene"))
   tab.click("Back to now")
-  expect notice(tab) == "" and tab.bounding_box(css("#scene")) == picture
+  expect notice_text(tab) == "" and tab.bounding_box(css("#scene")) == picture
 }
 
 test "with the longest notice, each house is whole on every screen, and no label is covered" {
@@ -259,7 +247,7 @@ test "a tag that says Not read covers no label, at any of School House's hooks" 
   for hook in hooks { ribbon(tab, hook) }
   press_row(tab, "none")
   expect readings(tab) == hooks.map(hook => "{hook}: Not read")
-  expect_every_label_clear(tab)
+  try_labels_on_every_screen(tab)
 }
 
 test "on a page zoomed to 400%, a click on a label goes to its own door or bedroom" {
@@ -267,8 +255,7 @@ test "on a page zoomed to 400%, a click on a label goes to its own door or bedro
   tab = open_game("/?night=sunday&storm=77")
 
   // A page test has no scroll bar, which would take 15 pixels.
-  tab.resize(each(320, 305), 256)
-  wait(500ms)
+  resize(tab, each(320, 305), 256)
   for label in [css(".door span", text: "6"), css(".name", text: "Cleo")] { tab.click(label) }
   expect shut_doors(tab) == ["6"] and tally(tab)[2] == "12:01"
   expect tab.texts(css(".bedroom[aria-pressed=true]")) == ["Cleo"]
@@ -281,15 +268,14 @@ test "on a phone's split screen, looking back shows the whole house and the noti
   ribbon(tab, "A")
   swing(tab, 1)
   expect_whole_looking_back(tab, "none", width, height)
-  expect notice(tab) == "Looking back: no door shut."
+  expect notice_text(tab) == "Looking back: no door shut."
   tab.click("Back to now")
-  expect notice(tab) == ""
+  expect notice_text(tab) == ""
 }
 
 test "on a small picture, a hook that's pointed at doesn't cover its tag" {
   tab = open_game("/?night=sunday&storm=77")
-  tab.resize(568, 256)
-  wait(500ms)
+  resize(tab, 568, 256)
   ribbon(tab, "A")
   wait(500ms)
   expect_labels_clear(tab)
@@ -301,11 +287,10 @@ test "in a window that's too low for both, a row brings the notice into view, cl
   ribbon(tab, "A")
   swing(tab, 1)
   for (width, height) in tight_windows {
-    tab.resize(width, height)
-    wait(250ms)
+    resize(tab, width, height)
     press_row(tab, "none")
     shown = tab.bounding_box(css(".looking-back"))
-    expect 0.0 <= shown.y and shown.y + shown.height < F64(height) + 1.0
+    expect 0.0 <= shown.y and is_scrolled_into_view(shown, width, height)
     expect not shown.overlaps(tab.bounding_box(css("#scene")))
     tab.click("Back to now")
   }
@@ -318,8 +303,7 @@ test "a toast keeps clear of the notice beside the picture" {
   ribbon(tab, "A")
   swing(tab, 1)
   press_row(tab, "none")
-  tab.resize(width, height)
-  wait(500ms)
+  resize(tab, width, height)
   expect not tab.bounding_box(css(".toast")).overlaps(tab.bounding_box(css(".looking-back")))
 }
 

@@ -1,7 +1,7 @@
 import test_tabs { BoundingBox, BrowserTab, TestColor, css, wait }
 import ./helpers {
-  basils_night, choose_night, color_near, open_game, press_row, readings, ribbon, screens, swing,
-  tally, tight_windows, with_door_1_shut,
+  basils_night, choose_night, color_near, open_game, press_row, readings, resize, ribbon, screens,
+  swing, tally, tight_windows, with_door_1_shut,
 }
 import ./picture/layout { Camera }
 import ./picture/vector { Vector }
@@ -107,8 +107,7 @@ test "each button is centered on its own room, door or hook" {
   points = house.bedrooms.map(room => layout.room_area(house, room).center)
     + (house.doors + house.hooks).map(link => layout.gap_point(house, link))
   for (width, height) in [(568, 320), (360, 740)] {
-    tab.resize(width, height)
-    wait(250ms)
+    resize(tab, width, height)
     picture = tab.bounding_box(css("#scene"))
     camera = Camera(house, Vector(picture.width, picture.height))
     for index, box in tab.bounding_boxes(css(".pin button")) {
@@ -120,8 +119,7 @@ test "each button is centered on its own room, door or hook" {
 
 test "on a small phone, a press on the edge of a door's number swings that door" {
   tab = open_game("/?night=sunday&storm=2")
-  tab.resize(568, 320)
-  wait(500ms)
+  resize(tab, 568, 320)
   number = css(".door span", text: "6")
   box = tab.bounding_box(number)
   tab.point_at(number, box.width - 2.0, box.height - 4.0)
@@ -146,8 +144,7 @@ test "a press on any number, letter or name goes to its own door, hook or bedroo
   tab = open_game("/?night={night.name}&storm=2")
   labels = tab.texts(css(".pin button > span"))
   for (width, height) in screens.list() + tight_windows.list() {
-    tab.resize(width, height)
-    wait(250ms)
+    resize(tab, width, height)
     buttons = tab.bounding_boxes(css(".pin button"))
     expect buttons.size == labels.size
 
@@ -165,8 +162,7 @@ test "a press on any number, letter or name goes to its own door, hook or bedroo
 
 test "on a phone, a reading doesn't hide a sleeper's name" {
   tab = open_game("/?night=thursday&storm=2")
-  tab.resize(375, 553)
-  wait(500ms)
+  resize(tab, 375, 553)
   ribbon(tab, "A")
   tag = tab.bounding_box(css(".tag"))
   for name in tab.bounding_boxes(css(".name")) { expect not tag.overlaps(name) }
@@ -176,8 +172,7 @@ test "a tag names its level where there's room, and otherwise gives the notebook
   tab = open_game(basils_night)
   ribbon(tab, "A")
   expect tab.texts(css(".tag > [aria-hidden]")) == ["Steady"]
-  tab.resize(568, 320)
-  wait(500ms)
+  resize(tab, 568, 320)
   expect tab.texts(css(".tag > [aria-hidden]")) == ["1"] and tab.count(css(".tag .to-west")) == 1
   expect readings(tab) == ["A: Steady, blowing west"]
 }
@@ -185,8 +180,7 @@ test "a tag names its level where there's room, and otherwise gives the notebook
 test "on a phone, tags and notes count the windows, and so does a tag in pencil" {
   set_time_limit(120s)
   tab = open_game("/?night=wednesday&storm=5")
-  tab.resize(360, 740)
-  wait(500ms)
+  resize(tab, 360, 740)
   swing(tab, 5)
   for hook in ["A", "B"] { ribbon(tab, hook) }
   expect readings(tab) == ["A: Strong, blowing east", "B: Steady, blowing west"]

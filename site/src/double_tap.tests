@@ -1,5 +1,5 @@
 import test_tabs { BrowserTab, css, wait }
-import ./helpers { basils_night, chalk, open_game, tally }
+import ./helpers { basils_night, chalk, diary_json, open_game, tally }
 
 with test_tabs
 
@@ -81,7 +81,7 @@ test "a double tap on a yes doesn't answer the question that follows it" {
   tab = open_game(basils_night)
   chalk(tab, "Ada")
   tab.visit("/?night=monday&storm=3")
-  third = `{"entries":[{"attempt":{"night":"monday","storm":1,"moves":[{"swing":0}]},"best":0}]}`
+  third = diary_json("monday", 1, `[{"swing":0}]`, 0)
   tab.store(:local, "diary", third)
   tab.hover("Start the new storm")
   for _ in 0..2 { _ = press_changes(tab, 200ms) }

@@ -1,7 +1,8 @@
 import json
 import test_tabs { BrowserTab, css, wait }
 import ./helpers {
-  basils_night, chalk, choose_night, open_game, readings, ribbon, shut_doors, swing, tally,
+  basils_night, chalk, choose_night, diary_json, knock_on, open_game, readings, ribbon, shut_doors,
+  swing, tally,
 }
 import ./rules/diary { Attempt, Diary }
 import ./rules/round { Move }
@@ -23,11 +24,9 @@ test "a half-played night survives a reload, a visit to another night and its ow
 
 test "another storm opens another window, and a worse result doesn't cost the night's stars" {
   tab = open_game(basils_night)
-  chalk(tab, "Basil")
-  tab.click("Knock on 1 door")
+  knock_on(tab, ["Basil"])
   tab.click("Another storm")
-  chalk(tab, "Basil")
-  tab.click("Knock on 1 door")
+  knock_on(tab, ["Basil"])
   tab.reload()
   expect tab.is_visible("Still snowing indoors")
   expect tab.name_of(css("[title=Monday] + .stars")) == "3 of 3 stars"
@@ -60,10 +59,9 @@ test "a tab that missed another's moves catches up, in place of saving over them
   set_time_limit(120s)
   (storm, target) = (each(2, 3), each("Door 3 open", "Another storm"))
   tab = open_game(basils_night)
-  chalk(tab, "Basil")
-  tab.click("Knock on 1 door")
-  played = `{"night":"monday","storm":` + "{storm}" + `,"moves":[{"swing":0},{"swing":1}]}`
-  tab.store(:local, "diary", `{"entries":[{"attempt":` + played + `,"best":3}]}`, is_heard: false)
+  knock_on(tab, ["Basil"])
+  missed = diary_json("monday", storm, `[{"swing":0},{"swing":1}]`, 3)
+  tab.store(:local, "diary", missed, is_heard: false)
   tab.click(target)
   expect tally(tab)[2] == "12:02"
   tab.reload()
@@ -73,8 +71,7 @@ test "a tab that missed another's moves catches up, in place of saving over them
 test "the week can still be played when nothing can be saved" {
   tab = open_game(basils_night)
   tab.set_storage_full(true)
-  chalk(tab, "Basil")
-  tab.click("Knock on 1 door")
+  knock_on(tab, ["Basil"])
   tab.click("Another storm")
   for door in [1, 2] { swing(tab, door) }
   for day in ["Tuesday", "Monday"] { choose_night(tab, day) }
@@ -192,13 +189,11 @@ test "a link asks only if it would cost a half-played night, and opens its storm
   tab.visit("/?night=monday&storm=3")
   expect tab.is_visible(question)
   tab.click("Start the new storm")
-  chalk(tab, "Dev")
-  tab.click("Knock on 1 door")
+  knock_on(tab, ["Dev"])
   expect tab.is_visible("A perfect round") and tally(tab)[2] == "12:00"
 
   tab.visit(basils_night)
-  chalk(tab, "Basil")
-  tab.click("Knock on 1 door")
+  knock_on(tab, ["Basil"])
   expect tab.is_visible("A perfect round")
 }
 
@@ -226,8 +221,7 @@ fn is_unplayed_storm_3(tab: BrowserTab) -> Bool {
 test "a yes opens the shared storm in both tabs, and keeps the stars that were earned meanwhile" {
   set_time_limit(120s)
   (first, second) = with_question_showing()
-  chalk(first, "Basil")
-  first.click("Knock on 1 door")
+  knock_on(first, ["Basil"])
   expect first.is_visible("A perfect round") and tally(first)[2] == "12:01"
   answer(second, "Start the new storm")
   for tab in [first, second] {
@@ -235,8 +229,7 @@ test "a yes opens the shared storm in both tabs, and keeps the stars that were e
       and tab.name_of(css("[title=Monday] + .stars")) == "3 of 3 stars"
   }
 
-  chalk(second, "Dev")
-  second.click("Knock on 1 door")
+  knock_on(second, ["Dev"])
   expect second.is_visible("A perfect round")
 }
 
@@ -339,8 +332,7 @@ test "however the player came to a puzzle, the one that they share is the one th
   match Detour.all[each(0..5)] {
     :another_night => choose_night(tab, "Friday")
     :another_storm => {
-      chalk(tab, "Ada")
-      tab.click("Knock on 1 door")
+      knock_on(tab, ["Ada"])
       tab.click("Another storm")
     }
     :broken_link => tab.visit("/?night=friday")
@@ -372,16 +364,14 @@ test "each night's link opens the windows that it always has" {
     ("sunday", "Ada, Edie, Hugo and Ivy"),
   )
   tab = open_game("/?night={night}&storm=2")
-  chalk(tab, "Dev")
-  tab.click("Knock on 1 door")
+  knock_on(tab, ["Dev"])
   expect tab.texts(css(".outcome li")) == ["Left in the snow: {sleepers}", "Woken for nothing: Dev"]
 }
 
 test "a diary that the first release saved still reads back as the same night" {
   moves = `[{"ribbon":1},{"swing":0},"ask_cat",{"chalk":0},{"chalk":6},"knock"]`
-  played = `{"night":"tuesday","storm":1,"moves":` + moves + `}`
   tab = open_game("/")
-  tab.store(:local, "diary", `{"entries":[{"attempt":` + played + `,"best":3}]}`)
+  tab.store(:local, "diary", diary_json("tuesday", 1, moves, 3))
   tab.reload()
   expect tab.texts(css(".outcome h3, .outcome li")) == ["A perfect round", "Found: Ada and Greta"]
   expect tally(tab) == ["2", "1", "12:04"]

@@ -1,5 +1,5 @@
 import test_tabs { css, wait }
-import ./helpers { basils_night, chalk, color_near, open_game, ribbon, swing, tally }
+import ./helpers { basils_night, color_near, knock_on, open_game, ribbon, swing, tally }
 
 with test_tabs
 
@@ -31,8 +31,7 @@ test "the cat drops her test once the notes leave one sleeper, in time for three
   expect tab.texts(css(".hint")) == ["Marmalade would hang a ribbon on hook B."]
   swing(tab, 1)
   expect tab.texts(css(".hint")) == [ask] and tally(tab)[2] == "12:04"
-  chalk(tab, "Ada")
-  tab.click("Knock on 1 door")
+  knock_on(tab, ["Ada"])
   expect tab.is_visible("A perfect round")
 }
 

@@ -1,7 +1,7 @@
-import test_tabs { BrowserTab, css, wait }
+import test_tabs { BrowserTab, css }
 import ./helpers {
-  chalk, choose_night, flip_what_if, notice, open_game, press_row, readings, ribbon, shut_doors,
-  swing, tally,
+  chalk, choose_night, fits_across, flip_what_if, notice_text, open_game, press_row, readings,
+  resize, ribbon, shut_doors, swing, tally,
 }
 import ./rules/helpers as rule_helpers { windows_of }
 import ./rules/houses { Night }
@@ -67,13 +67,10 @@ test "a notebook that's full of gales fits the narrowest upright phone" {
   }
 
   for column in 2..=7 { expect tab.count(css("tr > :nth-child({column}) .gale")) > 0 }
-  tab.resize(320, 450)
-  wait(250ms)
+  resize(tab, 320, 450)
   page = tab.bounding_box(css(".notebook"))
   for _ in 0..2 {
-    for box in tab.bounding_boxes(css(".notebook .level")) {
-      expect box.x + box.width <= page.x + page.width
-    }
+    for box in tab.bounding_boxes(css(".notebook .level")) { expect fits_across(box, page) }
 
     flip_what_if(tab)
   }
@@ -142,7 +139,7 @@ test "the What if row follows the doors that are looked back at, and the line an
   expect what_if_row(tab) == ["Still"; 6]
   line = tab.texts(css(".what-if p")).join("")
   press_row(tab, "1")
-  expect notice(tab) == "Looking back: door 1 shut." and shut_doors(tab) == ["1"]
+  expect notice_text(tab) == "Looking back: door 1 shut." and shut_doors(tab) == ["1"]
   expect readings(tab) == ["A: Steady, blowing east", "C: Strong, blowing north"]
   expect what_if_row(tab) == [
     "Faint, blowing west", "Faint, blowing west", "Steady, blowing north", "Faint, blowing north",
@@ -153,7 +150,7 @@ test "the What if row follows the doors that are looked back at, and the line an
   expect tab.count(css(".clash")) == 4
 
   for sleeper in ["Ada", "Dev", "Finn", "Lena"] { chalk(tab, sleeper) }
-  expect notice(tab) == "Looking back: door 1 shut."
+  expect notice_text(tab) == "Looking back: door 1 shut."
   expect tab.texts(css(".what-if p")) == ["Your chalk fits 6 of 6 notes."]
   expect what_if_row(tab) == [
     "Steady, blowing east", "Faint, blowing east", "Strong, blowing north", "Steady, blowing north",
@@ -161,7 +158,7 @@ test "the What if row follows the doors that are looked back at, and the line an
   ]
 
   tab.reload()
-  expect notice(tab) == "" and shut_doors(tab) == ["1", "8"] and tally(tab)[2] == "12:04"
+  expect notice_text(tab) == "" and shut_doors(tab) == ["1", "8"] and tally(tab)[2] == "12:04"
   expect tab.is_visible("Chalked: Cleo, Dev, Finn and Lena. You only knock once.")
 }
 

@@ -1,7 +1,7 @@
 import test_tabs { BrowserTab, css, wait }
 import ./helpers {
-  basils_night, chalk, choose_night, flip_what_if, notice, open_game, press_row, readings, ribbon,
-  row, shut_doors, swing, tally, with_door_1_shut,
+  basils_night, chalk, choose_night, flip_what_if, knock_on, notice_text, open_game, press_row,
+  readings, resize, ribbon, row, shut_doors, swing, tally, with_door_1_shut,
 }
 
 with test_tabs
@@ -13,14 +13,14 @@ fn pressed_rows(tab: BrowserTab) -> List<Text> { tab.texts(css(".notebook [aria-
 test "a row shows its own doors and readings, until Back to now, and nothing is spent or saved" {
   tab = with_door_1_shut()
   saved = tab.stored(:local, "diary")
-  expect readings(tab) == ["A: Still"] and notice(tab) == ""
+  expect readings(tab) == ["A: Still"] and notice_text(tab) == ""
   press_row(tab, "none")
-  expect notice(tab) == no_door and shut_doors(tab).is_empty()
+  expect notice_text(tab) == no_door and shut_doors(tab).is_empty()
   expect readings(tab) == ["A: Steady, blowing west"] and tally(tab)[2] == "12:02"
   expect pressed_rows(tab) == ["none"] and tab.texts(css(".current")) == ["1"]
   expect tab.stored(:local, "diary") == saved
   tab.click("Back to now")
-  expect notice(tab) == "" and pressed_rows(tab).is_empty() and shut_doors(tab) == ["1"]
+  expect notice_text(tab) == "" and pressed_rows(tab).is_empty() and shut_doors(tab) == ["1"]
   expect readings(tab) == ["A: Still"] and tally(tab)[2] == "12:02"
   expect tab.stored(:local, "diary") == saved
 }
@@ -38,11 +38,12 @@ test "by keyboard, the same row or the real one ends it, and so does a door, whi
     ("enter", ""), ("tab", ""), ("enter", no_door),
   ] {
     tab.press(step)
-    expect notice(tab) == heard and shut_doors(tab).join("") == if heard == "" { "1" } else { "" }
+    expect notice_text(tab) == heard
+      and shut_doors(tab).join("") == if heard == "" { "1" } else { "" }
   }
 
   tab.press_in("Door 2 open", "enter")
-  expect notice(tab) == "" and shut_doors(tab) == ["1"] and tally(tab)[2] == "12:02"
+  expect notice_text(tab) == "" and shut_doors(tab) == ["1"] and tally(tab)[2] == "12:02"
   tab.press("enter")
   expect shut_doors(tab) == ["1", "2"] and tally(tab)[2] == "12:03"
 }
@@ -53,7 +54,7 @@ test "another row looks back at its own doors, and the What if row has no button
   flip_what_if(tab)
   expect tab.texts(css(".notebook button")) == ["1 2", "1", "none"]
   for doors in ["none", "1"] { press_row(tab, doors) }
-  expect notice(tab) == "Looking back: door 1 shut." and pressed_rows(tab) == ["1"]
+  expect notice_text(tab) == "Looking back: door 1 shut." and pressed_rows(tab) == ["1"]
   expect shut_doors(tab) == ["1"]
 }
 
@@ -98,7 +99,7 @@ test "a hook only brings the player back, and the cat brings them back and is as
   saved = tab.stored(:local, "diary")
   press_row(tab, "none")
   tab.click(target)
-  expect notice(tab) == "" and readings(tab) == ["A: Still"] and tally(tab)[2] == time
+  expect notice_text(tab) == "" and readings(tab) == ["A: Still"] and tally(tab)[2] == time
   expect (tab.stored(:local, "diary") == saved) == (time == "12:02")
 }
 
@@ -110,7 +111,7 @@ test "chalk, the switch and the link leave the player looking back, and the cat'
   press_row(tab, "none")
   for target in ["Chalk Ada’s room", "What if?", "What if?", "Copy a link to this puzzle"] {
     tab.click(target)
-    expect notice(tab) == no_door and tab.texts(css(".hint p")) == advice
+    expect notice_text(tab) == no_door and tab.texts(css(".hint p")) == advice
   }
 
   expect advice.size == 1 and (tab.copied() else "").ends_with(basils_night)
@@ -122,17 +123,16 @@ type Departure = reload | another_night | another_storm
 test "a reload, another night or another storm ends it" {
   set_time_limit(120s)
   tab = with_door_1_shut()
-  chalk(tab, "Basil")
-  tab.click("Knock on 1 door")
+  knock_on(tab, ["Basil"])
   press_row(tab, "1")
-  expect notice(tab) == "Looking back: door 1 shut."
+  expect notice_text(tab) == "Looking back: door 1 shut."
   match Departure.all[each(0..3)] {
     :reload => tab.reload()
     :another_night => choose_night(tab, "Tuesday")
     :another_storm => tab.click("Another storm")
   }
 
-  expect notice(tab) == "" and shut_doors(tab).is_empty()
+  expect notice_text(tab) == "" and shut_doors(tab).is_empty()
 }
 
 test "another tab doesn't look back too, and any move of its but chalk ends it" {
@@ -150,10 +150,12 @@ test "another tab doesn't look back too, and any move of its but chalk ends it" 
   expect second.screen() == before
   chalk(second, "Ada")
   wait(250ms)
-  expect notice(first) == no_door and first.count(css(".cross")) == 1
+  expect notice_text(first) == no_door and first.count(css(".cross")) == 1
   second.click(target)
   wait(250ms)
-  expect notice(first) == "" and shut_doors(first).join(" ") == doors and tally(first)[2] == time
+  expect notice_text(first) == ""
+    and shut_doors(first).join(" ") == doors
+    and tally(first)[2] == time
 }
 
 fn middle(tab: BrowserTab, target: Str) -> F64 {
@@ -165,26 +167,24 @@ fn middle(tab: BrowserTab, target: Str) -> F64 {
 test "a double tap on a row doesn't knock, though the first tap scrolls Knock under the second" {
   tab = with_door_1_shut()
   chalk(tab, "Ada")
-  tab.resize(360, 740)
-  wait(500ms)
+  resize(tab, 360, 740)
   press_row(tab, "none")
   place = middle(tab, "Knock on 1 door")
   tab.click("Back to now")
   tab.scroll_by(css("html"), 0.0, middle(tab, row("none")) - place)
   expect (middle(tab, row("none")) - place).abs() < 1.0
   tab.double_click(row("none"))
-  expect tab.is_visible("Knock on 1 door") and notice(tab) == no_door
+  expect tab.is_visible("Knock on 1 door") and notice_text(tab) == no_door
 }
 
 test "a double tap on Back to now doesn't press what the notice had covered" {
   covered = each("Knock on 1 door", "Ask the cat (2 minutes)")
   tab = with_door_1_shut()
   chalk(tab, "Ada")
-  tab.resize(568, 280)
-  wait(500ms)
+  resize(tab, 568, 280)
   press_row(tab, "none")
   tab.scroll_by(css("html"), 0.0, middle(tab, covered) - middle(tab, "Back to now"))
   expect tab.bounding_box(covered).overlaps(tab.bounding_box("Back to now"))
   tab.double_click("Back to now")
-  expect tab.is_visible(covered) and notice(tab) == "" and tally(tab)[2] == "12:02"
+  expect tab.is_visible(covered) and notice_text(tab) == "" and tally(tab)[2] == "12:02"
 }

@@ -1,30 +1,28 @@
 import test_tabs { BrowserTab, css, wait }
 import ./helpers {
-  basils_night, chalk, choose_night, color_near, flip_what_if, notice, open_game, press_row,
-  readings, ribbon, screens, shut_doors, swing, tally, with_door_1_shut,
+  basils_night, chalk, choose_night, color_near, diary_json, flip_what_if, is_scrolled_into_view,
+  knock_on, notice_text, open_game, press_row, readings, resize, ribbon, screens, shut_doors, swing,
+  tally, with_door_1_shut,
 }
 
 with test_tabs
 
-fn outcome(tab: BrowserTab) -> List<Text> {
+fn outcome_lines(tab: BrowserTab) -> List<Text> {
   [tab.name_of(css(".outcome .stars"))].list() + tab.texts(css(".outcome h3, .outcome li"))
 }
 
 test "the right door, in time, is a perfect round" {
   tab = open_game(basils_night)
-  chalk(tab, "Basil")
-  tab.click("Knock on 1 door")
-  expect outcome(tab) == ["3 of 3 stars", "A perfect round", "Found: Basil"]
+  knock_on(tab, ["Basil"])
+  expect outcome_lines(tab) == ["3 of 3 stars", "A perfect round", "Found: Basil"]
   tab.click("On to Tuesday")
   expect tab.texts(css("h2")) == ["Junior House"] and tally(tab) == ["2", "2", "12:00"]
 }
 
 test "a wrong door wakes one sleeper and leaves another in the snow" {
   tab = open_game("/?night=tuesday&storm=1")
-  chalk(tab, "Ada")
-  chalk(tab, "Hugo")
-  tab.click("Knock on 2 doors")
-  expect outcome(tab) == [
+  knock_on(tab, ["Ada", "Hugo"])
+  expect outcome_lines(tab) == [
     "0 of 3 stars",
     "Still snowing indoors",
     "Found: Ada",
@@ -36,18 +34,16 @@ test "a wrong door wakes one sleeper and leaves another in the snow" {
 
 test "knocking on every door earns only one star" {
   tab = open_game(basils_night)
-  for sleeper in ["Ada", "Basil", "Cleo", "Dev"] { chalk(tab, sleeper) }
-  tab.click("Knock on 4 doors")
-  expect outcome(tab)
+  knock_on(tab, ["Ada", "Basil", "Cleo", "Dev"])
+  expect outcome_lines(tab)
     == ["1 of 3 stars", "Found, at a price", "Found: Basil", "Woken for nothing: Ada, Cleo and Dev"]
 }
 
 test "dawdling until after Matron's round costs a star" {
   tab = open_game(basils_night)
   for _ in 0..6 { swing(tab, 2) }
-  chalk(tab, "Basil")
-  tab.click("Knock on 1 door")
-  expect outcome(tab) == ["2 of 3 stars", "Right, but Matron saw the snow", "Found: Basil"]
+  knock_on(tab, ["Basil"])
+  expect outcome_lines(tab) == ["2 of 3 stars", "Right, but Matron saw the snow", "Found: Basil"]
 }
 
 test "chalk rubs off, and with none there's nothing to knock on" {
@@ -64,7 +60,7 @@ test "after the knock, even a double one, the result and the clock stand" {
   tab.double_click("Knock on 1 door")
   swing(tab, 1)
   expect tab.is_disabled("Chalk Ada’s room")
-  expect tally(tab) == ["1", "1", "12:00"] and outcome(tab)[0] == "3 of 3 stars"
+  expect tally(tab) == ["1", "1", "12:00"] and outcome_lines(tab)[0] == "3 of 3 stars"
 }
 
 // Looks across the corridor, a little to the west of a hook. Snow is bluish, and lamplight isn't.
@@ -87,8 +83,7 @@ test "flakes show the flow only after the knock, and only where air is moving" {
 
 test "on a phone, a double click doesn't skip the outcome, and the next night starts in view" {
   tab = open_game(basils_night)
-  tab.resize(390, 760)
-  wait(500ms)
+  resize(tab, 390, 760)
   chalk(tab, "Basil")
   tab.double_click("Knock on 1 door")
   tab.click("On to Tuesday")
@@ -121,44 +116,30 @@ test "nothing gives the open window away until the knock, and then only it is dr
 
 test "on an upright phone, the knock doesn't scroll the north bedrooms away" {
   tab = open_game("/?night=sunday&storm=2")
-  tab.resize(375, 553)
-  wait(500ms)
-  chalk(tab, "Ada")
-  tab.click("Knock on 1 door")
+  resize(tab, 375, 553)
+  knock_on(tab, ["Ada"])
   expect tab.bounding_box("Chalk Ada’s room").y >= 0.0
-}
-
-fn shows_whole_picture(tab: BrowserTab, height: Int) -> Bool {
-  picture = tab.bounding_box(css("#scene"))
-
-  // A browser scrolls by whole pixels.
-  picture.y > -1.0 and picture.y + picture.height < F64(height) + 1.0
 }
 
 test "on any screen, the whole flow is in view after the knock, and on coming back to it" {
   set_time_limit(120s)
   (width, height) = screens[each(0..screens.size)]
   tab = open_game("/?night=sunday&storm=2")
-  tab.resize(width, height)
-  wait(500ms)
+  resize(tab, width, height)
   for sleeper in ["Ada", "Basil"] { chalk(tab, sleeper) }
   tab.press_in("Knock on 2 doors", "enter")
-  expect shows_whole_picture(tab, height) and tab.is_focused(css(".outcome"))
+  expect is_scrolled_into_view(tab.bounding_box(css("#scene")), width, height)
+  expect tab.is_focused(css(".outcome"))
   for day in ["Monday", "Sunday"] { choose_night(tab, day) }
-  expect shows_whole_picture(tab, height)
+  expect is_scrolled_into_view(tab.bounding_box(css("#scene")), width, height)
   tab.visit("/")
   wait(500ms)
-  expect shows_whole_picture(tab, height)
+  expect is_scrolled_into_view(tab.bounding_box(css("#scene")), width, height)
 }
 
 // The stars, and what the outcome says of the notes.
-fn hindsight(tab: BrowserTab) -> (Text, Text) {
+fn stars_and_hindsight(tab: BrowserTab) -> (Text, Text) {
   (tab.name_of(css(".outcome .stars")), tab.texts(css(".outcome .hindsight")).join(" | "))
-}
-
-fn knock_on(tab: BrowserTab, sleepers: [Str]) {
-  for sleeper in sleepers { chalk(tab, sleeper) }
-  tab.click(css(".knock button"))
 }
 
 fn open_with_what_if(address: Str, browser: Str = "tab") -> BrowserTab {
@@ -172,7 +153,7 @@ test "a right answer that the notes left no doubt of was settled" {
   ribbon(tab, "A")
   swing(tab, 1)
   knock_on(tab, ["Ada"])
-  expect hindsight(tab) == ("3 of 3 stars", "Your notes had settled it.")
+  expect stars_and_hindsight(tab) == ("3 of 3 stars", "Your notes had settled it.")
 }
 
 test "the same notes are lucky in one storm and too few in another, whatever is noted later" {
@@ -196,12 +177,12 @@ test "the same notes are lucky in one storm and too few in another, whatever is 
   ]
   for index, tab in tabs {
     tab.click("Knock on 1 door")
-    expect hindsight(tab) == expected[index]
+    expect stars_and_hindsight(tab) == expected[index]
     ribbon(tab, "A")
     swing(tab, 1)
-    expect hindsight(tab) == expected[index]
+    expect stars_and_hindsight(tab) == expected[index]
     tab.reload()
-    expect hindsight(tab) == expected[index]
+    expect stars_and_hindsight(tab) == expected[index]
   }
 }
 
@@ -211,7 +192,7 @@ test "the note that the knock itself adds doesn't count against the chalk" {
   ribbon(tab, "A")
   knock_on(tab, ["Basil", "Cleo"])
   expect tab.texts(css(".notebook tr:has(.level)")) == ["none 1 ·", "1 0 ·"]
-  expect hindsight(tab) == ("1 of 3 stars", "You chalked 2, not 1.")
+  expect stars_and_hindsight(tab) == ("1 of 3 stars", "You chalked 2, not 1.")
 }
 
 test "a knock comes back to now first, and the flakes then follow the doors that are looked back at" {
@@ -222,7 +203,7 @@ test "a knock comes back to now first, and the flakes then follow the doors that
   press_row(tab, "none")
   tab.click("Knock on 1 door")
   lucky = ("3 of 3 stars", "A lucky knock: 3 choices fitted your notes.")
-  expect notice(tab) == "" and tally(tab)[2] == "12:02" and hindsight(tab) == lucky
+  expect notice_text(tab) == "" and tally(tab)[2] == "12:02" and stars_and_hindsight(tab) == lucky
   wait(6s)
   expect has_snow_by(tab, "A")
   press_row(tab, "1")
@@ -230,7 +211,7 @@ test "a knock comes back to now first, and the flakes then follow the doors that
   expect shut_doors(tab) == ["1"] and readings(tab) == ["A: Still"] and not has_snow_by(tab, "A")
   tab.click("Back to now")
   wait(6s)
-  expect shut_doors(tab).is_empty() and has_snow_by(tab, "A") and hindsight(tab) == lucky
+  expect shut_doors(tab).is_empty() and has_snow_by(tab, "A") and stars_and_hindsight(tab) == lucky
 }
 
 test "a clash is told before a wrong count, even with the switch off" {
@@ -240,7 +221,7 @@ test "a clash is told before a wrong count, even with the switch off" {
   for door in [1, 8] { swing(tab, door) }
   flip_what_if(tab)
   knock_on(tab, ["Ada", "Cleo"])
-  expect hindsight(tab).1
+  expect stars_and_hindsight(tab).1
     == "Your notes had ruled that out. With door 1 shut, hook A would read Faint, blowing west. You noted Steady, blowing east."
 }
 
@@ -250,19 +231,19 @@ test "luck costs no star" {
   for hook in ["C", "A"] { ribbon(tab, hook) }
   for door in [1, 8] { swing(tab, door) }
   knock_on(tab, ["Cleo", "Dev", "Finn", "Lena"])
-  expect hindsight(tab) == ("3 of 3 stars", "A lucky knock: 28 choices fitted your notes.")
+  expect stars_and_hindsight(tab)
+    == ("3 of 3 stars", "A lucky knock: 28 choices fitted your notes.")
   expect tally(tab)[2] == "12:04"
 }
 
 test "on a phone, with the switch never on, a wrong knock names a test that would have told" {
   set_time_limit(120s)
   tab = open_game("/?night=wednesday&storm=5")
-  tab.resize(360, 740)
-  wait(500ms)
+  resize(tab, 360, 740)
   swing(tab, 5)
   for hook in ["A", "B"] { ribbon(tab, hook) }
   knock_on(tab, ["Greta", "Hugo", "Lena"])
-  expect hindsight(tab).1
+  expect stars_and_hindsight(tab).1
     == "Your notes couldn't tell. With door 3 shut, hook A would read Still. It really reads Steady, blowing east."
   expect not tab.overflows_horizontally(css("html"))
 }
@@ -270,17 +251,16 @@ test "on a phone, with the switch never on, a wrong knock names a test that woul
 test "a night that was knocked before there was hindsight gets it, and each night keeps its own" {
   set_time_limit(120s)
   moves = `[{"swing":4},{"ribbon":0},{"ribbon":1},{"chalk":6},{"chalk":8},{"chalk":11},"knock"]`
-  played = `{"night":"wednesday","storm":5,"moves":` + moves + `}`
   tab = open_game("/")
-  tab.store(:local, "diary", `{"entries":[{"attempt":` + played + `,"best":3}]}`)
+  tab.store(:local, "diary", diary_json("wednesday", 5, moves, 3))
   tab.reload()
   wednesday = ("3 of 3 stars", "A lucky knock: 9 choices fitted your notes.")
-  expect hindsight(tab) == wednesday
+  expect stars_and_hindsight(tab) == wednesday
   tab.visit(basils_night)
   knock_on(tab, ["Basil"])
-  expect hindsight(tab).1 == "A lucky knock: 4 choices fitted your notes."
+  expect stars_and_hindsight(tab).1 == "A lucky knock: 4 choices fitted your notes."
   choose_night(tab, "Wednesday")
-  expect hindsight(tab) == wednesday
+  expect stars_and_hindsight(tab) == wednesday
 }
 
 test "a knock in one tab shows its hindsight in another, in place of What if" {
@@ -288,5 +268,6 @@ test "a knock in one tab shows its hindsight in another, in place of What if" {
   (first, second) = (open_with_what_if(basils_night), open_game(basils_night))
   knock_on(second, ["Ada", "Basil"])
   wait(250ms)
-  expect hindsight(first).1 == "You chalked 2, not 1." and not first.is_visible("What if?")
+  expect stars_and_hindsight(first).1 == "You chalked 2, not 1."
+    and not first.is_visible("What if?")
 }

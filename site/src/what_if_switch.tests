@@ -1,6 +1,6 @@
 import test_tabs { BrowserTab, TestColor, css, wait }
 import ./helpers {
-  basils_night, chalk, choose_night, color_near, flip_what_if, open_game, press_row, ribbon,
+  basils_night, chalk, choose_night, color_near, flip_what_if, open_game, press_row, resize, ribbon,
   screens, swing, tally, with_door_1_shut,
 }
 
@@ -154,8 +154,7 @@ test "on every screen, What if leaves the house where it was, and its line fits"
   ribbon(tab, "A")
   for door in [1, 2, 8] { swing(tab, door) }
   for (width, height) in screens {
-    tab.resize(width, height)
-    wait(250ms)
+    resize(tab, width, height)
     before = tab.bounding_box(css("#scene"))
     flip_what_if(tab)
     (picture, words) = (tab.bounding_box(css("#scene")), tab.bounding_box(css(".what-if p")))
