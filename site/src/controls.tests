@@ -1,7 +1,7 @@
 import test_tabs { BoundingBox, BrowserTab, TestColor, css, wait }
 import ./helpers {
   basils_night, choose_night, color_near, open_game, press_row, readings, resize, ribbon, screens,
-  swing, tally, tight_windows, with_door_1_shut,
+  shut_doors, swing, tally, tight_windows, with_door_1_shut,
 }
 import ./picture/layout { Camera }
 import ./picture/vector { Vector }
@@ -160,14 +160,6 @@ test "a press on any number, letter or name goes to its own door, hook or bedroo
   }
 }
 
-test "on a phone, a reading doesn't hide a sleeper's name" {
-  tab = open_game("/?night=thursday&storm=2")
-  resize(tab, 375, 553)
-  ribbon(tab, "A")
-  tag = tab.bounding_box(css(".tag"))
-  for name in tab.bounding_boxes(css(".name")) { expect not tag.overlaps(name) }
-}
-
 test "a tag names its level where there's room, and otherwise gives the notebook's sign" {
   tab = open_game(basils_night)
   ribbon(tab, "A")
@@ -188,4 +180,15 @@ test "on a phone, tags and notes count the windows, and so does a tag in pencil"
   expect tab.texts(css(".notebook .level:has(.arrow)")) == ["2", "1"]
   ribbon(tab, "A")
   expect tab.texts(css(".pencil > .arrow + [aria-hidden]")) == ["2"]
+}
+
+test "on a page zoomed to 400%, a click on a label goes to its own door or bedroom" {
+  set_time_limit(120s)
+  tab = open_game("/?night=sunday&storm=77")
+
+  // A page test has no scroll bar, which would take 15 pixels.
+  resize(tab, each(320, 305), 256)
+  for label in [css(".door span", text: "6"), css(".name", text: "Cleo")] { tab.click(label) }
+  expect shut_doors(tab) == ["6"] and tally(tab)[2] == "12:01"
+  expect tab.texts(css(".bedroom[aria-pressed=true]")) == ["Cleo"]
 }

@@ -103,3 +103,14 @@ pub fn is_within(box: BoundingBox, frame: BoundingBox) -> Bool {
 pub fn is_scrolled_into_view(box: BoundingBox, width: Int, height: Int) -> Bool {
   is_within(box, BoundingBox { ..screen_box(width, height), y: -0.99, height: F64(height) + 1.98 })
 }
+
+// No label is cut off or covers another, at the size that the window now has.
+pub fn expect_labels_clear(tab: BrowserTab) {
+  expect not tab.overflows_horizontally(css(".week"))
+  picture = tab.bounding_box(css("#scene"))
+  labels = tab.bounding_boxes(css(".name, .tag, .fitting span, .vane"))
+  for index, label in labels {
+    expect is_within(label, picture)
+    for other in labels[..index] { expect not label.overlaps(other) }
+  }
+}
