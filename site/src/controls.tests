@@ -1,8 +1,5 @@
 import test_tabs { BoundingBox, BrowserTab, TestColor, css, wait }
-import ./helpers {
-  basils_night, choose_night, color_near, open_game, press_row, readings, resize, ribbon, screens,
-  shut_doors, swing, tally, tight_windows, with_door_1_shut,
-}
+import ./helpers { basils_night, choose_night, color_near, open_game, press_row, readings, resize, ribbon, screens, shut_doors, swing, tally, tight_windows, with_door_1_shut }
 import ./picture/layout { Camera }
 import ./picture/vector { Vector }
 import ./rules/houses { Night }

@@ -1,5 +1,8 @@
 import test_tabs { BrowserTab, css, wait }
-import ./helpers { basils_night, chalk, diary_json, open_game, tally }
+import ./helpers {
+  basils_night, chalk, diary_json, notice_text, open_game, press_row, question, resize, row, tally,
+  with_door_1_shut,
+}
 
 with test_tabs
 
@@ -85,7 +88,7 @@ test "a double tap on a yes doesn't answer the question that follows it" {
   tab.store(:local, "diary", third)
   tab.hover("Start the new storm")
   for _ in 0..2 { _ = press_changes(tab, 200ms) }
-  expect tab.is_visible("Give up your Monday night?") and tab.stored(:local, "diary") == third
+  expect tab.is_visible(question) and tab.stored(:local, "diary") == third
 }
 
 test "quick presses within a night all count, even just after a dialog has closed" {
@@ -96,4 +99,45 @@ test "quick presses within a night all count, even just after a dialog has close
   tab.hover("Door 2 open")
   for _ in 0..2 { expect press_changes(tab, 200ms) }
   expect tally(tab)[2] == "12:04"
+}
+
+fn middle(tab: BrowserTab, target: Str) -> F64 {
+  box = tab.bounding_box(target)
+  box.y + box.height / 2.0
+}
+
+// Stet drops the second tap, so long as these buttons don't allow a double press.
+test "a double tap on a row doesn't knock, though the first tap scrolls Knock under the second" {
+  tab = with_door_1_shut()
+  chalk(tab, "Ada")
+  resize(tab, 360, 740)
+  press_row(tab, "none")
+  place = middle(tab, "Knock on 1 door")
+  tab.click("Back to now")
+  tab.scroll_by(css("html"), 0.0, middle(tab, row("none")) - place)
+  expect (middle(tab, row("none")) - place).abs() < 1.0
+  tab.double_click(row("none"))
+  expect tab.is_visible("Knock on 1 door") and notice_text(tab) == "Looking back: no door shut."
+}
+
+test "a double tap on Back to now doesn't press what the notice had covered" {
+  covered = each("Knock on 1 door", "Ask the cat (2 minutes)")
+  tab = with_door_1_shut()
+  chalk(tab, "Ada")
+  resize(tab, 568, 280)
+  press_row(tab, "none")
+  tab.scroll_by(css("html"), 0.0, middle(tab, covered) - middle(tab, "Back to now"))
+  expect tab.bounding_box(covered).overlaps(tab.bounding_box("Back to now"))
+  tab.double_click("Back to now")
+  expect tab.is_visible(covered) and notice_text(tab) == "" and tally(tab)[2] == "12:02"
+}
+
+test "on a phone, a double click doesn't skip the outcome, and the next night starts in view" {
+  tab = open_game(basils_night)
+  resize(tab, 390, 760)
+  chalk(tab, "Basil")
+  tab.double_click("Knock on 1 door")
+  tab.click("On to Tuesday")
+  expect tab.bounding_box(css("#scene")).y >= 0.0
+  expect tab.bounding_box(css(".lesson")).y < 680.0
 }

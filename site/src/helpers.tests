@@ -60,6 +60,15 @@ pub fn color_near(tab: BrowserTab, target: Str, right: F64, down: F64) -> TestCo
   )
 }
 
+// Links.
+
+pub const question = "Give up your Monday night?"
+
+pub fn copied_link(tab: BrowserTab) -> Text {
+  tab.click("Copy a link to this puzzle")
+  tab.copied() else panic("nothing was copied")
+}
+
 // The saved diary.
 
 // A diary with one night in it, as the first release wrote it. It's spelled out, and not encoded by

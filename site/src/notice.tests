@@ -1,7 +1,7 @@
 import test_tabs { BrowserTab, css, wait }
 import ./helpers {
   basils_night, chalk, choose_night, flip_what_if, knock_on, notice_text, open_game, press_row,
-  readings, resize, ribbon, row, shut_doors, swing, tally, with_door_1_shut,
+  readings, ribbon, row, shut_doors, swing, tally, with_door_1_shut,
 }
 
 with test_tabs
@@ -156,35 +156,4 @@ test "another tab doesn't look back too, and any move of its but chalk ends it" 
   expect notice_text(first) == ""
     and shut_doors(first).join(" ") == doors
     and tally(first)[2] == time
-}
-
-fn middle(tab: BrowserTab, target: Str) -> F64 {
-  box = tab.bounding_box(target)
-  box.y + box.height / 2.0
-}
-
-// Stet drops the second tap, so long as these buttons don't allow a double press.
-test "a double tap on a row doesn't knock, though the first tap scrolls Knock under the second" {
-  tab = with_door_1_shut()
-  chalk(tab, "Ada")
-  resize(tab, 360, 740)
-  press_row(tab, "none")
-  place = middle(tab, "Knock on 1 door")
-  tab.click("Back to now")
-  tab.scroll_by(css("html"), 0.0, middle(tab, row("none")) - place)
-  expect (middle(tab, row("none")) - place).abs() < 1.0
-  tab.double_click(row("none"))
-  expect tab.is_visible("Knock on 1 door") and notice_text(tab) == no_door
-}
-
-test "a double tap on Back to now doesn't press what the notice had covered" {
-  covered = each("Knock on 1 door", "Ask the cat (2 minutes)")
-  tab = with_door_1_shut()
-  chalk(tab, "Ada")
-  resize(tab, 568, 280)
-  press_row(tab, "none")
-  tab.scroll_by(css("html"), 0.0, middle(tab, covered) - middle(tab, "Back to now"))
-  expect tab.bounding_box(covered).overlaps(tab.bounding_box("Back to now"))
-  tab.double_click("Back to now")
-  expect tab.is_visible(covered) and notice_text(tab) == "" and tally(tab)[2] == "12:02"
 }

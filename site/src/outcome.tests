@@ -1,9 +1,5 @@
 import test_tabs { BrowserTab, css, wait }
-import ./helpers {
-  basils_night, chalk, choose_night, color_near, diary_json, flip_what_if, is_scrolled_into_view,
-  knock_on, notice_text, open_game, press_row, readings, resize, ribbon, screens, shut_doors, swing,
-  tally, with_door_1_shut,
-}
+import ./helpers { basils_night, chalk, choose_night, color_near, diary_json, flip_what_if, is_scrolled_into_view, knock_on, notice_text, open_game, press_row, readings, resize, ribbon, screens, shut_doors, swing, tally, with_door_1_shut }
 
 with test_tabs
 
@@ -79,16 +75,6 @@ test "flakes show the flow only after the knock, and only where air is moving" {
   tab.click("Knock on 1 door")
   wait(6s)
   expect has_snow_by(tab, "A") and not has_snow_by(tab, "B")
-}
-
-test "on a phone, a double click doesn't skip the outcome, and the next night starts in view" {
-  tab = open_game(basils_night)
-  resize(tab, 390, 760)
-  chalk(tab, "Basil")
-  tab.double_click("Knock on 1 door")
-  tab.click("On to Tuesday")
-  expect tab.bounding_box(css("#scene")).y >= 0.0
-  expect tab.bounding_box(css(".lesson")).y < 680.0
 }
 
 // The Lodge's windows are at the top of its bedrooms. A shut pane is dark, and an open one is pale.

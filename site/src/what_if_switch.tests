@@ -1,8 +1,5 @@
 import test_tabs { BrowserTab, TestColor, css, wait }
-import ./helpers {
-  basils_night, chalk, choose_night, color_near, flip_what_if, open_game, press_row, resize, ribbon,
-  screens, swing, tally, with_door_1_shut,
-}
+import ./helpers { basils_night, chalk, choose_night, color_near, flip_what_if, open_game, press_row, question, resize, ribbon, screens, swing, tally, with_door_1_shut }
 
 with test_tabs
 
@@ -18,7 +15,7 @@ test "the switch starts off, is remembered, and doesn't make a night half played
   tab.reload()
   expect tab.is_checked("What if?") and tally(tab)[2] == "12:00"
   tab.visit(basils_night)
-  expect not tab.is_visible("Give up your Monday night?") and tab.is_checked("What if?")
+  expect not tab.is_visible(question) and tab.is_checked("What if?")
   expect (tab.stored(:local, "diary") else "").contains(`"storm":2`)
   choose_night(tab, "Sunday")
   expect line(tab) == "No notes to check yet. You chalked 0, not 4."
