@@ -1,5 +1,8 @@
 import test_tabs { BoundingBox, BrowserTab, TestColor, css, wait }
-import ./helpers { basils_night, choose_night, color_near, open_game, press_row, readings, resize, ribbon, screens, shut_doors, swing, tally, tight_windows, with_door_1_shut }
+import ./helpers {
+  basils_night, choose_night, color_near, open_game, press_row, readings, resize, ribbon, screens,
+  shut_doors, swing, tally, tight_windows, with_door_1_shut,
+}
 import ./picture/layout { Camera }
 import ./picture/vector { Vector }
 import ./rules/houses { Night }
@@ -188,4 +191,19 @@ test "on a page zoomed to 400%, a click on a label goes to its own door or bedro
   for label in [css(".door span", text: "6"), css(".name", text: "Cleo")] { tab.click(label) }
   expect shut_doors(tab) == ["6"] and tally(tab)[2] == "12:01"
   expect tab.texts(css(".bedroom[aria-pressed=true]")) == ["Cleo"]
+}
+
+fn tip_of(tab: BrowserTab, target: Str) -> Text {
+  tab.hover(target)
+  wait(1.5s)
+  tab.texts(css("[role=tooltip]")).join(" | ")
+}
+
+test "a door's tip and a hook's say what a press would do, now and while looking back" {
+  tab = with_door_1_shut()
+  targets = ["Door 2 open", "Ribbon on hook B"]
+  expect targets.map(target => tip_of(tab, target))
+    == ["Open or shut this door", "Hang or take down a ribbon"]
+  press_row(tab, "none")
+  for target in targets { expect tip_of(tab, target) == "Stop looking back" }
 }

@@ -80,6 +80,20 @@ test "a double tap outside the rules closes them, and leaves the hook behind alo
   expect press_changes(tab, 250ms) and tally(tab)[2] == "12:01"
 }
 
+test "a second click 30 pixels from the first is a double tap, and one 50 pixels away isn't" {
+  (lower, chalks) = each((30.0, false), (50.0, true))
+  tab = open_game(basils_night)
+  room = tab.bounding_box("Chalk Ada’s room")
+  tab.click("How to play")
+  wait(1s)
+  rules = tab.bounding_box(css("dialog"))
+  tab.point_at(css("dialog"), room.x + 20.0 - rules.x, room.y + 20.0 - rules.y)
+  expect press_changes(tab, 200ms) and not tab.is_visible(css("dialog"))
+  tab.point_at("Chalk Ada’s room", 20.0, 20.0 + lower)
+  expect press_changes(tab, 250ms) == chalks
+  expect tab.is_visible("Chalked: Ada. You only knock once.") == chalks
+}
+
 test "a double tap on a yes doesn't answer the question that follows it" {
   tab = open_game(basils_night)
   chalk(tab, "Ada")

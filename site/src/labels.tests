@@ -1,6 +1,9 @@
 // The names, numbers, letters and tags on the picture keep clear of each other, on every screen.
 import test_tabs { BrowserTab, css, wait }
-import ./helpers { chalk, expect_labels_clear, knock_on, open_game, press_row, readings, resize, ribbon, screens, swing, tight_windows }
+import ./helpers {
+  chalk, expect_labels_clear, knock_on, open_game, press_row, readings, resize, ribbon, screens,
+  swing, tight_windows,
+}
 import ./rules/helpers as rule_helpers { every_storm, windows_of }
 import ./rules/houses { Night }
 import ./rules/ribbon as ribbons { Level }

@@ -1,5 +1,8 @@
 import test_tabs { BrowserTab, css }
-import ./helpers { chalk, choose_night, fits_across, flip_what_if, notice_text, open_game, press_row, readings, resize, ribbon, shut_doors, swing, tally }
+import ./helpers {
+  chalk, choose_night, fits_across, flip_what_if, notice_text, open_game, press_row, readings,
+  resize, ribbon, shut_doors, swing, tally,
+}
 import ./rules/helpers as rule_helpers { windows_of }
 import ./rules/houses { Night }
 import ./rules/ribbon as ribbons

@@ -1,5 +1,9 @@
 import test_tabs { BrowserTab, css, wait }
-import ./helpers { basils_night, chalk, choose_night, color_near, diary_json, flip_what_if, is_scrolled_into_view, knock_on, notice_text, open_game, press_row, readings, resize, ribbon, screens, shut_doors, swing, tally, with_door_1_shut }
+import ./helpers {
+  basils_night, chalk, choose_night, color_near, diary_json, flip_what_if, is_scrolled_into_view,
+  knock_on, notice_text, open_game, press_row, readings, resize, ribbon, screens, shut_doors, swing,
+  tally, with_door_1_shut,
+}
 
 with test_tabs
 
@@ -40,6 +44,21 @@ test "dawdling until after Matron's round costs a star" {
   for _ in 0..6 { swing(tab, 2) }
   knock_on(tab, ["Basil"])
   expect outcome_lines(tab) == ["2 of 3 stars", "Right, but Matron saw the snow", "Found: Basil"]
+  expect tab.texts(css(".outcome .primary")) == ["On to Tuesday"]
+}
+
+test "with fewer than two stars, the button that stands out is Another storm" {
+  tab = open_game(basils_night)
+  knock_on(tab, ["Ada", "Basil"])
+  expect outcome_lines(tab)[0] == "1 of 3 stars"
+  expect tab.texts(css(".outcome .primary")) == ["Another storm"]
+}
+
+test "Sunday has no night to go on to" {
+  tab = open_game("/?night=sunday&storm=77")
+  knock_on(tab, ["Cleo", "Dev", "Finn", "Lena"])
+  expect tab.is_visible("A perfect round")
+    and tab.texts(css(".outcome button")) == ["Another storm"]
 }
 
 test "chalk rubs off, and with none there's nothing to knock on" {

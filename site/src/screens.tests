@@ -1,7 +1,11 @@
 // The house, the panel and the notice all fit, in each of the page's layouts.
 import random
 import test_tabs { BrowserTab, css }
-import ./helpers { choose_night, expect_labels_clear, fits_across, is_scrolled_into_view, is_within, knock_on, notice_text, open_game, press_row, readings, resize, ribbon, row, screen_box, screens, swing, tight_windows }
+import ./helpers {
+  choose_night, expect_labels_clear, fits_across, is_scrolled_into_view, is_within, knock_on,
+  notice_text, open_game, press_row, readings, resize, ribbon, row, screen_box, screens, swing,
+  tight_windows,
+}
 import ./rules/houses { Night }
 import ./words
 

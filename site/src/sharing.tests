@@ -98,6 +98,27 @@ test "a link asks only if it would cost a half-played night, and opens its storm
   expect tab.is_visible("A perfect round")
 }
 
+test "a reload answers no to the question, and a storm whose answer was shown still earns stars" {
+  set_time_limit(120s)
+  tab = open_game(basils_night)
+  ribbon(tab, "A")
+  tab.visit("/?night=monday&storm=3")
+  expect tab.is_visible(question)
+  tab.reload()
+  expect not tab.is_visible(question) and copied_link(tab).ends_with(basils_night)
+  expect tally(tab)[2] == "12:01" and readings(tab) == ["A: Steady, blowing west"]
+  knock_on(tab, ["Ada"])
+  expect tab.is_visible("Still snowing indoors")
+  for address in ["/?night=monday&storm=3", basils_night] {
+    tab.visit(address)
+    expect not tab.is_visible(question)
+  }
+
+  knock_on(tab, ["Basil"])
+  expect tab.name_of(css(".outcome .stars")) == "3 of 3 stars" and tally(tab)[2] == "12:00"
+  expect tab.is_visible("A lucky knock: 4 choices fitted your notes.")
+}
+
 const broken = "That link is broken, so this isn't the puzzle that was shared."
 
 test "on a first visit, a broken link opens a fresh Monday and says so once" {

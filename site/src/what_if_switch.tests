@@ -1,5 +1,8 @@
 import test_tabs { BrowserTab, TestColor, css, wait }
-import ./helpers { basils_night, chalk, choose_night, color_near, flip_what_if, open_game, press_row, question, resize, ribbon, screens, swing, tally, with_door_1_shut }
+import ./helpers {
+  basils_night, chalk, choose_night, color_near, flip_what_if, open_game, press_row, question,
+  resize, ribbon, screens, swing, tally, with_door_1_shut,
+}
 
 with test_tabs
 
