@@ -13,6 +13,7 @@ import ./outcome { StarRow }
 import ./panel { Panel }
 import ./rules/diary { Diary }
 import ./rules/houses { Night }
+import ./saves
 import ./stage { Stage }
 
 // A night that has been begun, and hasn't come to its knock, is only given up if the player agrees.
@@ -53,7 +54,7 @@ view Week() {
   >
     view label(night) {
       <abbr title={night.day}>{night.day.first_bytes(3)}</abbr>
-      <StarRow stars={game.best(night)}/>
+      <StarRow stars={saves.diary.best(night)}/>
     }
   </tabs.Tabs>
 }

@@ -8,10 +8,8 @@ import ./rules/houses { Night }
 import ./rules/looking_back
 import ./rules/round { Move, Round, Storm }
 import ./rules/subset { Subset }
-import ./rules/verdict { Stars }
 import ./rules/what_if
-
-live saved = storage.slot("diary", Diary(), on.outside_change: catch_up())
+import ./saves
 
 pub var attempt = first_attempt()
 
@@ -61,15 +59,13 @@ pub fn switch_what_if(is_on: Bool) {
   @what_if_switch.set(is_on)
 }
 
-pub fn best(night: Night) -> Stars { @saved.value.best(night) }
-
 fn fresh_attempt(night: Night) -> Attempt {
   Attempt { night, storm: 1 + Random.below(round.storm_count) }
 }
 
 fn first_attempt() -> Attempt {
-  linked = linked_attempt() else return @saved.value.latest() else fresh_attempt(:monday)
-  @saved.value.attempt(linked.night) else linked
+  linked = linked_attempt() else return saves.diary.latest() else fresh_attempt(:monday)
+  saves.diary.attempt(linked.night) else linked
 }
 
 // An address such as ?night=friday&storm=12 names one puzzle.
@@ -81,7 +77,7 @@ fn linked_attempt() -> Attempt? {
 
 // Gives tonight's address. It saves the puzzle too, since an unplayed one may not be in the diary.
 pub fn share() -> Text {
-  save()
+  saves.save_tonight()
   "/?night={@attempt.night.name}&storm={@attempt.storm}"
 }
 
@@ -94,7 +90,7 @@ task use_up_link {
     return
   }
 
-  save()
+  saves.save_tonight()
   router.replace("/")
   await follow_link(linked.night, linked.storm)
 }
@@ -109,9 +105,7 @@ fn follow_link(night: Night, storm: Storm) {
 }
 
 fn try_link(night: Night, storm: Storm, agreed: Storm?) -> Storm? {
-  in_the_way = @saved.change(kept => kept.follow_link(night, storm, agreed))
-  catch_up()
-  in_the_way
+  saves.write(kept => kept.follow_link(night, storm, agreed))
 }
 
 fn agrees_to_give_up(night: Night) -> Bool {
@@ -139,8 +133,8 @@ fn say_link_is_broken() {
 // Picks a night up where it was left.
 pub fn go_to(night: Night) {
   if night == @tonight.night { return }
-  show(@saved.value.attempt(night) else fresh_attempt(night))
-  save()
+  show(saves.diary.attempt(night) else fresh_attempt(night))
+  saves.save_tonight()
 }
 
 // Many storms open the same windows, so this looks for one that doesn't.
@@ -149,15 +143,20 @@ pub fn another_storm() {
   if given_up.is_half_played() { panic("another storm is only offered after the knock") }
   var next = fresh_attempt(@tonight.night)
   while next.replay().repeats(@tonight) { next = fresh_attempt(@tonight.night) }
-  @saved.change(kept => kept.start_over(given_up, next.storm))
-  catch_up()
+  saves.write(kept => kept.start_over(given_up, next.storm))
 }
 
-fn show(chosen: Attempt) {
+// Puts an attempt on the screen. If it only adds moves to the one that's there, the round goes on.
+pub fn show(chosen: Attempt) {
+  if chosen.continues(@attempt) {
+    for move in chosen.moves[@attempt.moves.size..] { make(move) }
+  } else {
+    @tonight = chosen.replay()
+    @recalled = none
+    @rounds_begun += 1
+  }
+
   @attempt = chosen
-  @tonight = chosen.replay()
-  @recalled = none
-  @rounds_begun += 1
 }
 
 pub fn play(move: Move) {
@@ -168,28 +167,10 @@ pub fn play(move: Move) {
 
   make(move)
   @attempt.moves.push(move)
-  save()
+  saves.save_tonight()
 }
 
 fn make(move: Move) {
   @tonight.play(move)
   @recalled = looking_back.after_move(@recalled, move)
-}
-
-fn save() {
-  (so_far, stars) = (@attempt, verdict.stars(@tonight))
-  @saved.change(kept => kept.record(so_far, stars))
-  catch_up()
-}
-
-// Brings the screen into line with the diary, which another tab may have written in.
-fn catch_up() {
-  newest = @saved.value.attempt(@attempt.night) else return
-  if not newest.continues(@attempt) {
-    show(newest)
-    return
-  }
-
-  for move in newest.moves[@attempt.moves.size..] { make(move) }
-  @attempt = newest
 }
