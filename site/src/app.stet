@@ -1,5 +1,4 @@
 // Snow in the Dormitory: find the open windows by the drafts that they make.
-import browser
 import icons { Icon }
 import widgets/dialog
 import widgets/tabs
@@ -14,12 +13,11 @@ import ./panel { Panel }
 import ./rules/diary { Diary }
 import ./rules/houses { Night }
 import ./saves
+import ./sharing
 import ./stage { Stage }
+import ./starting_over
 
-// A night that has been begun, and hasn't come to its knock, is only given up if the player agrees.
-claim before Diary.start_over(_, given_up, _) {
-  given_up.moves.is_empty() or given_up.moves.has(:knock) or dialog.confirm returned true
-}
+claim before Diary.start_over(_, given_up, _) { starting_over.is_allowed(given_up) }
 
 view Page() {
   <main
@@ -76,18 +74,9 @@ view Tools() {
       class="ghost icon"
       aria-label="Copy a link to this puzzle"
       data-tip="Copy a link to this puzzle"
-      on.click={await copy_link()}
+      on.click={await sharing.copy_link()}
     >
       <Icon name={icons.link}/>
     </button>
   </div>
-}
-
-fn copy_link() {
-  link = window.location.origin + game.share()
-  if await Clipboard.write(link) {
-    toasts.show("Link copied. The same windows will be open for whoever follows it.")
-  } else {
-    toasts.show("This browser wouldn’t copy the link, which is {link}", duration: 0s)
-  }
 }

@@ -1,17 +1,16 @@
-// The page's state: which night it is, and what the player has done so far.
-import router
+// The page's state: which night it is, and what the player has done so far. saves.stet keeps it
+// between visits, and sharing.stet opens it from a link.
 import storage
-import widgets/dialog
-import widgets/toasts
 import ./rules/diary { Attempt, Diary }
 import ./rules/houses { Night }
 import ./rules/looking_back
-import ./rules/round { Move, Round, Storm }
+import ./rules/round { Move, Round }
 import ./rules/subset { Subset }
 import ./rules/what_if
 import ./saves
+import ./sharing
 
-pub var attempt = first_attempt()
+pub var attempt = sharing.opening_attempt() else saves.diary.latest() else fresh_attempt(:monday)
 
 // This is always what replaying the attempt would give. It's kept because that's slow.
 pub var tonight = @attempt.replay()
@@ -59,75 +58,8 @@ pub fn switch_what_if(is_on: Bool) {
   @what_if_switch.set(is_on)
 }
 
-fn fresh_attempt(night: Night) -> Attempt {
+pub fn fresh_attempt(night: Night) -> Attempt {
   Attempt { night, storm: 1 + Random.below(round.storm_count) }
-}
-
-fn first_attempt() -> Attempt {
-  linked = linked_attempt() else return saves.diary.latest() else fresh_attempt(:monday)
-  saves.diary.attempt(linked.night) else linked
-}
-
-// An address such as ?night=friday&storm=12 names one puzzle.
-fn linked_attempt() -> Attempt? {
-  night = try Night.from_name(try router.query("night"))
-  storm = try Storm.of(try (try router.query("storm")).to_int())
-  Attempt { night, storm }
-}
-
-// Gives tonight's address. It saves the puzzle too, since an unplayed one may not be in the diary.
-pub fn share() -> Text {
-  saves.save_tonight()
-  "/?night={@attempt.night.name}&storm={@attempt.storm}"
-}
-
-// A link is used once, or else a reload would go back to it from a later night.
-task use_up_link {
-  if router.query("night") is none and router.query("storm") is none { return }
-  linked = linked_attempt() else {
-    router.replace("/")
-    await say_link_is_broken()
-    return
-  }
-
-  saves.save_tonight()
-  router.replace("/")
-  await follow_link(linked.night, linked.storm)
-}
-
-// Another tab may change the night while the question shows, so each yes goes back to the diary.
-fn follow_link(night: Night, storm: Storm) {
-  var in_the_way = try_link(night, storm, none)
-  while in_the_way is not none {
-    if not await agrees_to_give_up(night) { return }
-    in_the_way = try_link(night, storm, in_the_way)
-  }
-}
-
-fn try_link(night: Night, storm: Storm, agreed: Storm?) -> Storm? {
-  saves.write(kept => kept.follow_link(night, storm, agreed))
-}
-
-fn agrees_to_give_up(night: Night) -> Bool {
-  await dialog.confirm(
-    "Give up your {night.day} night?",
-    detail: "You’re partway through another storm in this house. Its notebook and chalk would be lost.",
-    accept: "Start the new storm",
-    decline: "Keep my night",
-    is_destructive: true,
-  )
-}
-
-fn say_link_is_broken() {
-  // A screen reader only announces a toast that comes after the page has been drawn.
-  await sleep(250ms)
-
-  // It stays until it's dismissed, since a link may be opened long before it's looked at.
-  toasts.show(
-    "That link is broken, so this isn't the puzzle that was shared.",
-    kind: :warning,
-    duration: 0s,
-  )
 }
 
 // Picks a night up where it was left.
@@ -135,15 +67,6 @@ pub fn go_to(night: Night) {
   if night == @tonight.night { return }
   show(saves.diary.attempt(night) else fresh_attempt(night))
   saves.save_tonight()
-}
-
-// Many storms open the same windows, so this looks for one that doesn't.
-pub fn another_storm() {
-  given_up = @attempt
-  if given_up.is_half_played() { panic("another storm is only offered after the knock") }
-  var next = fresh_attempt(@tonight.night)
-  while next.replay().repeats(@tonight) { next = fresh_attempt(@tonight.night) }
-  saves.write(kept => kept.start_over(given_up, next.storm))
 }
 
 // Puts an attempt on the screen. If it only adds moves to the one that's there, the round goes on.

@@ -5,6 +5,7 @@ import ./rules/hindsight { Hindsight }
 import ./rules/houses { Night }
 import ./rules/round { Round }
 import ./rules/verdict { Fate, Stars }
+import ./starting_over
 import ./words
 
 table headline(stars: Stars) -> Str {
@@ -103,7 +104,7 @@ fn put_in_words(tonight: Round, lesson: Hindsight) -> Text {
 fn move_on(click: PointerEvent, night: Night) {
   // A phone may scroll these buttons to where Knock was, so a double knock would skip the snow.
   if click.click_count > 1 { return }
-  if night == game.tonight.night { game.another_storm() } else { game.go_to(night) }
+  if night == game.tonight.night { starting_over.another_storm() } else { game.go_to(night) }
   Window.focus("top")
 }
 

@@ -92,7 +92,7 @@ pub fn Diary.start_over(edit self, given_up: Attempt, storm: Storm) {
 
 // Opens a link's storm, whatever has become of its night. `agreed` is the storm that the player has
 // agreed to give up. If any other is half played, this returns it, for them to be asked about.
-pub fn Diary.follow_link(edit self, night: Night, storm: Storm, agreed: Storm?) -> Storm? {
+pub fn Diary.open_storm(edit self, night: Night, storm: Storm, agreed: Storm?) -> Storm? {
   // The player gets the puzzle, or else nothing changes and there's a new question to ask.
   claim if result is some(in_the_way) {
     identical(self, old self)
