@@ -25,9 +25,6 @@ main {
   background: var(--night);
 }
 
-/* Every arrow on the page turns with the picture. */
-main:has(.sideways) { --north: 90deg }
-
 /* The notice never moves or shrinks the picture, so a door stays under the finger that pressed it. */
 .night {
   display: grid;

@@ -22,6 +22,7 @@ claim before Diary.start_over(_, given_up, _) { starting_over.is_allowed(given_u
 view Page() {
   <main
     class="dark"
+    class.turned={stage.is_turned}
     class.has-notice={game.recalled is not none}
     on.mount={double_tap.drop_second_taps()}
   >

@@ -27,8 +27,8 @@ button, button:hover { background: none }
 .name small { display: block; font: italic 0.9em/1 var(--font-heading); color: inherit }
 .faces-north .name { inset-block: auto 0.35em }
 .faces-south .name { inset-block: 0.35em auto }
-.turned .faces-north .name { inset-block: 0.6em auto }
-.turned .faces-south .name { inset-block: auto 0.6em }
+:global(.turned) .faces-north .name { inset-block: 0.6em auto }
+:global(.turned) .faces-south .name { inset-block: auto 0.6em }
 .cramped .name { padding: 0.15em 0.3em }
 [aria-pressed="true"] .name { background: white; color: #1b2340 }
 .is-found .name { background: var(--found); color: #0d2a18 }
@@ -107,7 +107,9 @@ button, button:hover { background: none }
 .cramped .tag.beside { left: 0.9em }
 .cramped .tag.beside.leftward { left: auto; right: 0.9em }
 
+/* Every arrow on the page turns with the picture. */
 .arrow { display: inline-flex; rotate: calc(var(--heading) + var(--north, 0deg)) }
+:global(.turned) .arrow { --north: 90deg }
 
 /* Where a sign follows it, an arrow gives up its icon's blank edges to make room for "3+". */
 .cramped .arrow, :global(.level) .arrow { margin-inline: -0.18em -0.12em }
@@ -138,5 +140,5 @@ button, button:hover { background: none }
 .vane.north { top: var(--vane-margin, 0.6rem) }
 .vane.south { bottom: var(--vane-margin, 0.6rem) }
 .cramped .vane { --vane-margin: 0.2rem }
-.turned .vane { inset: 50% auto auto 0.2rem; translate: 0 -50%; writing-mode: vertical-rl }
-.turned .vane.north { left: auto; right: 0.2rem }
+:global(.turned) .vane { inset: 50% auto auto 0.2rem; translate: 0 -50%; writing-mode: vertical-rl }
+:global(.turned) .vane.north { left: auto; right: 0.2rem }

@@ -18,12 +18,7 @@ fn text_size(camera: Camera) -> F64 { (14.0 * camera.scale).clamp(smallest_text,
 fn is_cramped(camera: Camera) -> Bool { text_size(camera) == smallest_text }
 
 pub view Controls(camera: Camera) {
-  <div
-    class="controls"
-    class.turned={camera.is_turned}
-    class.cramped={is_cramped(camera)}
-    style.font-size="{text_size(camera)}px"
-  >
+  <div class="controls" class.cramped={is_cramped(camera)} style.font-size="{text_size(camera)}px">
     for side in Side.all { <Weathervane side={side}/> }
     for bedroom in 0..game.house.bedrooms.size { <Bedroom bedroom={bedroom} camera={camera}/> }
     for door in 0..game.house.doors.size { <Door door={door} camera={camera}/> }

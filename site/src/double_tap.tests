@@ -153,5 +153,5 @@ test "on a phone, a double click doesn't skip the outcome, and the next night st
   tab.double_click("Knock on 1 door")
   tab.click("On to Tuesday")
   expect tab.bounding_box(css("#scene")).y >= 0.0
-  expect tab.bounding_box(css(".lesson")).y < 680.0
+  expect tab.bounding_box(css(".introduction")).y < 680.0
 }

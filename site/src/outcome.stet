@@ -64,7 +64,7 @@ pub view Outcome() {
         <li><b class="is-{fate.name}">"{caption(fate)}: "</b>{words.sleepers_in(bedrooms)}</li>
       }
     </ul>
-    <LookBack key={game.rounds_begun}/>
+    <HindsightLine key={game.rounds_begun}/>
     <div class="row starts-night">
       if game.tonight.night.next() is some(next) {
         <button class.primary={@stars >= 2} on.click={move_on(event, next)}>
@@ -79,17 +79,17 @@ pub view Outcome() {
   </section>
 }
 
-view LookBack() {
+view HindsightLine() {
   // No later move can change this, so it's worked out just once.
-  var lesson = hindsight.look_back(game.tonight)
+  var weighed = hindsight.weigh_notes(game.tonight)
 
-  if @lesson is some(lesson) {
-    <p class="hindsight">{put_in_words(game.tonight, lesson)}</p>
+  if @weighed is some(weighed) {
+    <p class="hindsight">{put_in_words(game.tonight, weighed)}</p>
   }
 }
 
-fn put_in_words(tonight: Round, lesson: Hindsight) -> Text {
-  match lesson {
+fn put_in_words(tonight: Round, weighed: Hindsight) -> Text {
+  match weighed {
     :settled => "Your notes had settled it."
     :lucky(choices) => "A lucky knock: {choices} choices fitted your notes."
     :ruled_out(clash) => "Your notes had ruled that out. {words.clash(tonight.house, clash)}"

@@ -1,4 +1,4 @@
-.lesson { color: #cdd5ea; line-height: 1.5 }
+.introduction { color: #cdd5ea; line-height: 1.5 }
 
 .tally { display: flex; margin: 0; gap: 1px; border-radius: 0.6rem; overflow: hidden }
 
@@ -18,7 +18,7 @@ dd { margin: 0; font: 1.5rem var(--font-heading); font-variant-numeric: lining-n
 /* On a phone, what's needed during play comes straight after the picture. */
 @media (max-width: 52rem), (max-height: 30rem) and (orientation: landscape) {
   .tally, aside > :global(:is(.knock, .what-if, .hint, .outcome)) { order: -1 }
-  .lesson.unread { order: -2; font-size: 0.9rem }
+  .introduction.unplayed { order: -2; font-size: 0.9rem }
   .tally div { padding-block: 0.25rem }
   dd { font-size: 1.2rem }
 }

@@ -7,7 +7,7 @@ import ./rules/houses { Night }
 import ./what_if_switch { WhatIf }
 import ./words
 
-table lesson(night: Night) -> Str {
+table introduction(night: Night) -> Str {
   :monday    => "One of these sleepers has left a window open. Can you tell who, without waking the rest? The air slips under their door and leaves by the stone porch. Hang your ribbon on a lettered hook, then shut a numbered door. Did the draft stop?"
   :tuesday   => "A gale from porch to porch drowns out everything. With only the sheltered porch open, windy windows blow toward it. With only the windy porch open, sheltered windows draw from it."
   :wednesday => "Hooks are scarce here, so count. With one porch open, a steady ribbon is about one window’s worth of air, a strong one is two and a gale is three."
@@ -23,9 +23,11 @@ pub view Panel() {
   <aside>
     <hgroup>
       <p>"{@night.day} night"</p>
-      <h2>{@night.house}</h2>
+      <h2>{@night.house_name}</h2>
     </hgroup>
-    <p class="lesson" class.unread={game.attempt.moves.is_empty()}>{lesson(@night)}</p>
+    <p class="introduction" class.unplayed={game.attempt.moves.is_empty()}>
+      {introduction(@night)}
+    </p>
     <Tally night={@night}/>
     if game.tonight.has_knocked {
       <Outcome/>
@@ -43,8 +45,8 @@ view Tally(night: Night) {
   <dl class="tally">
     <div><dt>"Open windows"</dt><dd>"{night.open_windows}"</dd></div>
     <div><dt>"Spare ribbons"</dt><dd>"{night.ribbons - game.tonight.ribbons.size}"</dd></div>
-    <div class.late={game.tonight.minutes > night.minutes}>
-      <dt>"Matron at {words.clock(night.minutes)}"</dt>
+    <div class.late={game.tonight.minutes > night.deadline}>
+      <dt>"Matron at {words.clock(night.deadline)}"</dt>
       <dd>{words.clock(game.tonight.minutes)}</dd>
     </div>
   </dl>

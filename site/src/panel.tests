@@ -6,11 +6,11 @@ with test_tabs
 test "on a phone, the introduction is above the clock until the first move, and then below the cat" {
   tab = open_game(basils_night)
   resize(tab, 360, 740)
-  introduction = tab.bounding_box(css(".lesson"))
+  introduction = tab.bounding_box(css(".introduction"))
   expect introduction.y + introduction.height <= tab.bounding_box(css(".tally")).y
   chalk(tab, "Ada")
   cat = tab.bounding_box("Ask the cat (2 minutes)")
-  expect tab.bounding_box(css(".lesson")).y >= cat.y + cat.height
+  expect tab.bounding_box(css(".introduction")).y >= cat.y + cat.height
 }
 
 // test/colors.mjs looks at the color itself.

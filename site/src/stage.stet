@@ -11,6 +11,7 @@ import ./picture/vector { Vector }
 
 var screen = Vector(900.0, 640.0)
 live camera = Camera(game.house, @screen)
+pub live is_turned = @camera.is_turned
 
 // A browser may lose its canvases, as when a graphics driver resets, and it restores them blank.
 var restorations = 0
@@ -19,13 +20,13 @@ var restorations = 0
 live surface = (@camera, @restorations)
 
 pub view Stage() {
-  <div class="stage" class.sideways={@camera.is_turned} on.mount={follow_surface(element)}>
+  <div class="stage" on.mount={follow_surface(element)}>
     <canvas id="backdrop" aria-hidden="true" on.mount={await keep_backdrop(element)}></canvas>
     <canvas
       id="scene"
       key={game.rounds_begun}
       role="img"
-      aria-label="A plan of {game.tonight.night.house}, with the wind in the {game.house.wind.name}"
+      aria-label="A plan of {game.tonight.night.house_name}, with the wind in the {game.house.wind.name}"
       on.mount={await animate(element)}
     ></canvas>
     <Controls camera={@camera}/>
@@ -45,7 +46,7 @@ fn keep_backdrop(canvas: HTMLCanvasElement) {
   loop {
     painted = (game.tonight.night, @surface)
     pen = brush.fresh_pen(canvas, @camera) else return
-    grounds.paint(pen, game.house, @camera.in_sight())
+    grounds.paint(pen, game.house, @camera.visible_area())
     building.paint(pen, game.house)
     await until (game.tonight.night, @surface) != painted
   }

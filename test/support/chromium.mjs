@@ -20,10 +20,10 @@ async function serve(request, response) {
 // Returns a function that sends one DevTools command, and waits for its result.
 function connect(chromium) {
   const waiting = new Map()
-  let sent = 0, unread = ""
+  let sent = 0, unfinished = ""
   chromium.stdio[4].setEncoding("utf8").on("data", text => {
-    const messages = (unread + text).split("\0")
-    unread = messages.pop()
+    const messages = (unfinished + text).split("\0")
+    unfinished = messages.pop()
     for (const message of messages.map(JSON.parse)) waiting.get(message.id)?.(message)
   })
 

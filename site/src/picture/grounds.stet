@@ -7,10 +7,12 @@ import ./brush { Pen }
 import ./layout
 import ./vector { Area, Vector }
 
-pub fn paint(pen: Pen, house: Plan, sight: Area) {
+pub fn paint(pen: Pen, house: Plan, visible: Area) {
   var dice = random.new(house.links.size)
-  paint_snowfield(pen, house, sight)
-  for _ in 0..70 { paint_ripple(pen, somewhere_in(sight, edit dice), edit dice) }
+  paint_snowfield(pen, house, visible)
+  for _ in 0..70 {
+    paint_ripple(pen, somewhere_in(visible, edit dice), edit dice)
+  }
 
   // Trees keep clear of the house, of the view from its windows and of each other.
   var taken = layout.footprint(house)
@@ -19,7 +21,7 @@ pub fn paint(pen: Pen, house: Plan, sight: Area) {
   }
 
   for _ in 0..70 {
-    (center, radius) = (somewhere_in(sight.grown(20.0), edit dice), 22.0 + 22.0 * dice.float())
+    (center, radius) = (somewhere_in(visible.grown(20.0), edit dice), 22.0 + 22.0 * dice.float())
     if taken.any(area => area.grown(radius + 8.0).has(center)) { continue }
     taken.push(Area { center, width: radius, height: radius })
     brush.placed(pen, center, dice.float() * tau, () => paint_fir(pen, radius))
@@ -33,14 +35,14 @@ fn somewhere_in(area: Area, edit dice: Rng) -> Vector {
 }
 
 // The snow is pale where the wind strikes it, and dark in the shelter of the house.
-fn paint_snowfield(pen: Pen, house: Plan, sight: Area) {
-  upwind = layout.toward(house.wind).y * sight.height / 2.0
-  snow = pen.create_linear_gradient(0, sight.center.y + upwind, 0, sight.center.y - upwind)
+fn paint_snowfield(pen: Pen, house: Plan, visible: Area) {
+  upwind = layout.toward(house.wind).y * visible.height / 2.0
+  snow = pen.create_linear_gradient(0, visible.center.y + upwind, 0, visible.center.y - upwind)
   snow.add_color_stop(0, "#52709f")
   snow.add_color_stop(0.45, "#2c4170")
   snow.add_color_stop(1, "#151f40")
   pen.fill_style = snow
-  pen.fill_rect(sight.left(), sight.top(), sight.width, sight.height)
+  pen.fill_rect(visible.left(), visible.top(), visible.width, visible.height)
 }
 
 fn paint_ripple(pen: Pen, center: Vector, edit dice: Rng) {

@@ -68,10 +68,15 @@ pub data Camera { screen: Vector, focus: Vector, scale: F64, is_turned: Bool }
 
 pub fn Camera.new(house: Plan, screen: Vector) -> Camera {
   shown = grounds(house)
-  upright = min(screen.x / shown.width, screen.y / shown.height)
+  unturned = min(screen.x / shown.width, screen.y / shown.height)
   turned = min(screen.x / shown.height, screen.y / shown.width)
-  is_turned = turned > upright * 1.1 and screen.y > screen.x
-  Camera { screen, focus: shown.center, scale: if is_turned { turned } else { upright }, is_turned }
+  is_turned = turned > unturned * 1.1 and screen.y > screen.x
+  Camera {
+    screen,
+    focus: shown.center,
+    scale: if is_turned { turned } else { unturned },
+    is_turned,
+  }
 }
 
 pub fn Camera.to_screen(self, point: Vector) -> Vector {
@@ -79,7 +84,8 @@ pub fn Camera.to_screen(self, point: Vector) -> Vector {
   @screen / 2.0 + (if @is_turned { offset.turned() } else { offset })
 }
 
-pub fn Camera.in_sight(self) -> Area {
+// The part of the house and its grounds that the screen shows.
+pub fn Camera.visible_area(self) -> Area {
   (width, height) = if @is_turned { (@screen.y, @screen.x) } else { (@screen.x, @screen.y) }
   Area { center: @focus, width: width / @scale, height: height / @scale }
 }

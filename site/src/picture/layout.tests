@@ -9,7 +9,7 @@ test "the whole house is on the screen" (night: Night, width: Pixels, height: Pi
     for corner in [Vector(area.left(), area.top()), Vector(area.right(), area.bottom())] {
       point = camera.to_screen(corner)
       expect 0.0 < point.x < screen.x and 0.0 < point.y < screen.y
-      expect camera.in_sight().has(corner)
+      expect camera.visible_area().has(corner)
     }
   }
 }

@@ -81,7 +81,7 @@ pub fn Scene.settle(edit self, game: Round, sight: Sight, last_move: Move?) {
 }
 
 pub fn Scene.paint(self, pen: Pen, game: Round, sight: Sight, imagined: [Draft], camera: Camera) {
-  blizzard.paint(pen, game.house.wind, camera.in_sight(), @indoors, @time)
+  blizzard.paint(pen, game.house.wind, camera.visible_area(), @indoors, @time)
   @paint_bedrooms(pen, game, camera)
   snowflakes.paint(pen, @snow.flakes, @time)
   sketch.paint(pen, game.house, imagined)

@@ -42,8 +42,8 @@ test "the arrow at each hook agrees with its reading, and none leaves the pictur
   }
 
   for screen in [Vector(2000.0, 100.0), Vector(100.0, 100.0)] {
-    sight = Camera(house, screen).in_sight()
-    expect drawn.all(arrow => sight.has(arrow.tail) and sight.has(arrow.tip))
+    visible = Camera(house, screen).visible_area()
+    expect drawn.all(arrow => visible.has(arrow.tail) and visible.has(arrow.tip))
   }
 }
 

@@ -19,7 +19,7 @@ spec fn first_clash(game: Round) -> Note? {
   game.evidence().filter(note => not ribbon.explains(game.house, game.suspects, note)).first()
 }
 
-pub fn look_back(game: Round) -> Hindsight? {
+pub fn weigh_notes(game: Round) -> Hindsight? {
   spec is_right = game.suspects == game.answer()
   claim (result is none) == not game.has_knocked
   claim match result {

@@ -67,16 +67,16 @@ test "hindsight agrees with a slow model, and no move after the knock changes it
   }
 
   for bedroom in chalk.members() { game.play(:chalk(bedroom)) }
-  expect look_back(game) is none
+  expect weigh_notes(game) is none
   expected = slow_model(game, windows)
   game.play(:knock)
-  expect look_back(game) == expected
+  expect weigh_notes(game) == expected
 
   // These are the largest house's moves, so some name a door or a hook that this one hasn't got.
   largest = Night.sunday.plan()
   for step in later { game.play(move_for(largest, step)) }
   for move in [Move.chalk(0), Move.ask_cat, Move.knock] { game.play(move) }
-  expect look_back(game) == expected
+  expect weigh_notes(game) == expected
 }
 
 test "with no notes, every wrong choice gets the slow model's test" {
@@ -88,7 +88,7 @@ test "with no notes, every wrong choice gets the slow model's test" {
     for bedroom in chalk.members() { game.play(:chalk(bedroom)) }
     expected = slow_model(game, windows)
     game.play(:knock)
-    expect look_back(game) == expected
+    expect weigh_notes(game) == expected
   }
 }
 
@@ -109,5 +109,5 @@ test "a hundred notes that rule nothing out leave all of Sunday's choices" {
 
   for bedroom in windows_of(:sunday, 77).members() { game.play(:chalk(bedroom)) }
   game.play(:knock)
-  expect game.evidence().size == 128 and look_back(game) == :lucky(495)
+  expect game.evidence().size == 128 and weigh_notes(game) == :lucky(495)
 }

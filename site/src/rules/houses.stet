@@ -1,9 +1,9 @@
 // The caretaker's week. Each night is spent in another house, which has something new to teach.
 import ./plan { Plan }
 
-// Matron makes her round this many `minutes` after midnight. That's a few more than the cat needs
+// The `deadline` is Matron's round, in minutes after midnight. That's a few more than the cat needs
 // on her unluckiest night.
-pub table Night | day: Str    | house: Str         | open_windows: Int | ribbons: Int | minutes: Int {
+pub table Night | day: Str    | house_name: Str    | open_windows: Int | ribbons: Int | deadline: Int {
   monday        | "Monday"    | "The Lodge"        | 1                 | 1            | 5
   tuesday       | "Tuesday"   | "Junior House"     | 2                 | 2            | 12
   wednesday     | "Wednesday" | "The Long Gallery" | 3                 | 2            | 16

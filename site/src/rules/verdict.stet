@@ -41,10 +41,10 @@ pub fn stars(game: Round) -> Stars {
 
   // Knocking on every door, or rushing a wrong answer, never does as well as being right.
   claim (result >= 2) == (game.has_knocked and game.suspects == game.answer())
-  claim (result == 3) == (result >= 2 and game.minutes <= game.night.minutes)
+  claim (result == 3) == (result >= 2 and game.minutes <= game.night.deadline)
 
   windows = game.revealed() else return 0
   if not game.suspects.includes(windows) { return 0 }
   if game.suspects != windows { return 1 }
-  if game.minutes > game.night.minutes { 2 } else { 3 }
+  if game.minutes > game.night.deadline { 2 } else { 3 }
 }

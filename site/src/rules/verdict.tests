@@ -13,7 +13,7 @@ expect stars(knock(2, 1)) == 1
 expect stars(knock(2, 6)) == 1
 
 test "the third star lasts until the very minute of Matron's round" {
-  limit = Round(:tuesday, 1).night.minutes
+  limit = Round(:tuesday, 1).night.deadline
   expect stars(knock(2, 0, minutes: limit)) == 3
   expect stars(knock(2, 0, minutes: limit + 1)) == 2
 }
