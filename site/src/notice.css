@@ -1,4 +1,4 @@
-.notice { grid-area: notice; outline: none }
+.notice { outline: none }
 
 .looking-back {
   display: flex;

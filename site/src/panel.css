@@ -14,11 +14,3 @@
 dt { color: var(--dim); font-size: 0.75rem }
 dd { margin: 0; font: 1.5rem var(--font-heading); font-variant-numeric: lining-nums tabular-nums }
 .late dd { color: var(--ribbon) }
-
-/* On a phone, what's needed during play comes straight after the picture. */
-@media (max-width: 52rem), (max-height: 30rem) and (orientation: landscape) {
-  .tally, aside > :global(:is(.knock, .what-if, .hint, .outcome)) { order: -1 }
-  .introduction.unplayed { order: -2; font-size: 0.9rem }
-  .tally div { padding-block: 0.25rem }
-  dd { font-size: 1.2rem }
-}
