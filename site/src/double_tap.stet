@@ -1,10 +1,19 @@
-// A press that starts a night or closes a dialog puts something else under the finger, and the
-// second half of a double tap mustn't press that. Stet drops it for half a second, but a slow phone
-// takes longer than that to work out a house.
+// Some presses put another control under the finger, and the second half of a double tap mustn't
+// press that. There are three guards, and each has its own presses:
+//
+// 1. `drop_second_taps` guards a press in a dialog, in a toast, or inside an element that has
+//    `data-starts-night`. It counts its half second from when the result is on the screen, since a
+//    slow phone takes longer than that to work out a house.
+// 2. `is_second_click` guards Knock. A phone may scroll the outcome's buttons to where Knock was,
+//    so they ask it, or a double knock would skip the snow.
+// 3. Stet itself guards a notebook row and "Back to now", for half a second from the first press.
+//    That's lost if a control that may come under the finger is given `data-allow-double-press`.
+//
+// Doors, hooks, bedrooms and the week's days stay under the finger, so they need no guard.
 import browser
 import ./picture/vector { Vector }
 
-const vanishing_controls = "dialog, .toast, .starts-night"
+const vanishing_controls = "dialog, .toast, [data-starts-night]"
 const reach_in_pixels = 40.0
 
 // Where such a press was, for as long as another there would make it a double tap.
@@ -46,3 +55,6 @@ action watch_for_second_tap(place: Vector) {
   await sleep(500ms)
   @first_tap = none
 }
+
+// The browser counts a double click's clicks, even if they land on different controls.
+pub fn is_second_click(click: PointerEvent) -> Bool { click.click_count > 1 }

@@ -120,7 +120,6 @@ fn middle(tab: BrowserTab, target: Str) -> F64 {
   box.y + box.height / 2.0
 }
 
-// Stet drops the second tap, so long as these buttons don't allow a double press.
 test "a double tap on a row doesn't knock, though the first tap scrolls Knock under the second" {
   tab = with_door_1_shut()
   chalk(tab, "Ada")

@@ -1,8 +1,8 @@
 // The knock, and what came of it.
 import icons { Icon }
+import ./double_tap
 import ./game
 import ./rules/hindsight { Hindsight }
-import ./rules/houses { Night }
 import ./rules/round { Round }
 import ./rules/verdict { Fate, Stars }
 import ./starting_over
@@ -65,13 +65,17 @@ pub view Outcome() {
       }
     </ul>
     <HindsightLine key={game.rounds_begun}/>
-    <div class="row starts-night">
+    // double_tap.stet looks for this attribute, to keep a second tap out of the new night.
+    <div class="row" data-starts-night="">
       if game.tonight.night.next() is some(next) {
-        <button class.primary={@stars >= 2} on.click={move_on(event, next)}>
+        <button class.primary={@stars >= 2} on.click={move_on(event, () => game.go_to(next))}>
           "On to {next.day}"
         </button>
       }
-      <button class.primary={@stars < 2} on.click={move_on(event, game.tonight.night)}>
+      <button
+        class.primary={@stars < 2}
+        on.click={move_on(event, () => starting_over.another_storm())}
+      >
         "Another storm"
       </button>
     </div>
@@ -101,10 +105,9 @@ fn put_in_words(tonight: Round, weighed: Hindsight) -> Text {
   }
 }
 
-fn move_on(click: PointerEvent, night: Night) {
-  // A phone may scroll these buttons to where Knock was, so a double knock would skip the snow.
-  if click.click_count > 1 { return }
-  if night == game.tonight.night { starting_over.another_storm() } else { game.go_to(night) }
+fn move_on(click: PointerEvent, start_night: fn()) {
+  if double_tap.is_second_click(click) { return }
+  start_night()
   Window.focus("top")
 }
 

@@ -19,6 +19,10 @@ var restorations = 0
 // Whatever it shows, a canvas has to be painted again when this changes.
 live surface = (@camera, @restorations)
 
+// What each canvas watches. The scene only waits for a change when motion is reduced.
+live backdrop_inputs = (game.tonight.night, @surface)
+live scene_inputs = (game.attempt.moves.size, game.is_what_if_on, game.recalled, @surface)
+
 pub view Stage() {
   <div class="stage" on.mount={follow_surface(element)}>
     <canvas id="backdrop" aria-hidden="true" on.mount={await keep_backdrop(element)}></canvas>
@@ -44,11 +48,11 @@ fn follow_surface(element: HTMLElement) {
 // What never moves has a canvas of its own, which is only painted for a new house or surface.
 fn keep_backdrop(canvas: HTMLCanvasElement) {
   loop {
-    painted = (game.tonight.night, @surface)
+    painted = @backdrop_inputs
     pen = brush.fresh_pen(canvas, @camera) else return
     grounds.paint(pen, game.house, @camera.visible_area())
     building.paint(pen, game.house)
-    await until (game.tonight.night, @surface) != painted
+    await until @backdrop_inputs != painted
   }
 }
 
@@ -74,6 +78,6 @@ fn animate(canvas: HTMLCanvasElement) {
 }
 
 fn next_change() {
-  painted = (game.attempt.moves.size, game.is_what_if_on, game.recalled, @surface)
-  await until (game.attempt.moves.size, game.is_what_if_on, game.recalled, @surface) != painted
+  painted = @scene_inputs
+  await until @scene_inputs != painted
 }
