@@ -144,11 +144,14 @@ main { display: grid; grid-template: auto minmax(0, 1fr) / minmax(0, 1fr) }
   .week .stars { font-size: 0.5rem }
   .toasts { max-width: calc(100% - var(--picture-width) - 2rem) }
 
+  /* The panel can scroll clear of the notice. */
+  .has-notice { margin-bottom: var(--notice-room) }
+
   /*
-   * The panel can scroll clear of the notice. Only the root can say so, and its :has looks no deeper
-   * than main, since one that searches the page can restyle the whole notebook on each move.
+   * So does whatever is scrolled into view, which only the root can ask for. This is --notice-room,
+   * spelled out. A var() here restyles the whole notebook, and so can a :has that looks below main.
    */
-  :root:has(> body > .has-notice) { padding-bottom: var(--notice-room); scroll-padding-bottom: var(--notice-room) }
+  :root:has(> body > .has-notice) { scroll-padding-bottom: 5.5rem }
 }
 
 /* Stacked and sideways share a tighter header and panel. What's needed during play comes first. */
