@@ -53,4 +53,19 @@ await withTab([], async tab => {
     assert.deepEqual([attempt.night, attempt.moves], [night, []], `${label}, ${height} pixels down`)
     assert.equal((await tab.texts(".tally dd"))[2], "12:00")
   }
+
+  // However late a double knock's second click comes, it doesn't skip the outcome.
+  for (const label of ["On to Tuesday", "Another storm"]) {
+    await tab.visitAsNewcomer("/?night=monday&storm=2")
+    await tab.press("Chalk Basil’s room", "Knock on 1 door")
+    await tab.withButton(label, button => button.scrollIntoView({ block: "center" }))
+    const button = await tab.box(label)
+    for (const [clickCount, headings] of [[2, ["A perfect round"]], [1, []]]) {
+      await sleep(1000)
+      const place = { x: button.x + 10, y: button.y + 10, button: "left", clickCount }
+      for (const type of ["mousePressed", "mouseReleased"]) await tab.send("Input.dispatchMouseEvent", { type, ...place })
+      await tab.settle()
+      assert.deepEqual(await tab.texts(".outcome h3"), headings, `${label}, click ${clickCount}`)
+    }
+  }
 })
